@@ -25,6 +25,8 @@ pub fn Layer.peel(self, form: Str) -> Text? {
 // All the ways in which English might join the piece to `base`. Which one it does use depends on
 // stress and history, as in FORGETTABLE, LOVABLE and NOTICEABLE, so the word's family decides.
 pub fn possible_layers(base: Str, piece: Piece) -> List<Layer> {
+  claim every layer in result { layer.piece == piece }
+
   var layers = List<Layer>()
   for written in spellings(piece).words() {
     layers.push(Layer { piece, written })

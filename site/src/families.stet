@@ -1,0 +1,38 @@
+// The built-in word families. In families.txt each is a paragraph: its root, and then a line each
+// for the forms with one, two and three layers.
+import ./pieces { Piece }
+import ./spelling { Layer, possible_layers }
+
+pub data Family { root: Text, forms: List<Text> }
+
+const listing: Str = embed "families.txt"
+
+pub const built_in: List<Family> = parse(listing)
+
+pub fn parse(text: Str) -> List<Family> {
+  var families = List<Family>()
+  capitals = text.upper_ascii()
+  for paragraph in capitals.split_text("\n\n") {
+    var forms = List<Text>()
+    for word in paragraph.words() { forms.push(word) }
+    if forms.is_empty() { continue }
+    root = forms.remove(0)
+    families.push(Family { root, forms })
+  }
+
+  families
+}
+
+// Finds the spelling by which the piece makes a listed form, and returns its layer and that form.
+pub fn Family.join(self, base: Str, piece: Piece) -> (Layer, Text)? {
+  claim if result is some((layer, form)) {
+    @forms.has(form) and layer.piece == piece and layer.peel(form) == base
+  }
+
+  for layer in possible_layers(base, piece) {
+    form = layer.attach(base) else continue
+    if @forms.has(form) { return (layer, form) }
+  }
+
+  none
+}
