@@ -1,0 +1,14 @@
+// Helpers that several files' tests share.
+import ./families { Family }
+import ./pieces { Piece }
+import ./word { Word }
+
+pub fn family_of(root: Str) -> Family {
+  families.built_in.first_where(it => it.root == root) else panic("there's no such family")
+}
+
+pub fn built(root: Str, added: [Piece]) -> Word {
+  var grown = Word(family_of(root))
+  for piece in added { grown = grown.plus(piece) else panic("a piece didn't fit") }
+  grown
+}

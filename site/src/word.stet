@@ -1,0 +1,71 @@
+// A root, and the layers that have frozen onto it.
+import ./families { Family }
+import ./pieces { Piece }
+import ./spelling { Layer }
+
+pub const full_layers = 3
+
+// The layers are in the order that they were added.
+pub type Word {
+  pub readonly family: Family,
+  pub readonly spelling: Text,
+  pub readonly layers: List<Layer>,
+}
+  claim @layers.size <= full_layers
+  claim peels_to_root(@family, @spelling, @layers)
+
+// Taking the layers off one at a time passes only through listed forms, and ends at the exact root.
+spec fn peels_to_root(family: Family, form: Str, layers: [Layer]) -> Bool {
+  outer = layers.last() else return form == family.root
+  inner = outer.peel(form) else return false
+  family.forms.has(form) and peels_to_root(family, inner, layers[..layers.size - 1])
+}
+
+pub fn Word.new(family: Family) -> Word { Word { family, spelling: family.root, layers: [] } }
+
+pub fn Word.is_full(self) -> Bool { @layers.size == full_layers }
+
+// Returns the word with one more layer, or none if the piece doesn't fit.
+pub fn Word.plus(self, piece: Piece) -> Word? {
+  claim if result is some(grown) {
+    grown.family == @family
+      and @family.forms.has(grown.spelling)
+      and grown.pieces() == @pieces() + [piece]
+  }
+
+  if @is_full() { return none }
+  (layer, form) = try @family.join(@spelling, piece)
+  Word { family: @family, spelling: form, layers: @layers + [layer] }
+}
+
+pub fn Word.takes(self, piece: Piece) -> Bool { @plus(piece) is not none }
+
+pub fn Word.pieces(self) -> List<Piece> { @layers.map(layer => layer.piece) }
+
+// Returns the word without its outer layer, or none if it's a bare root.
+pub fn Word.peeled(self) -> Word? {
+  claim (result is none) == @layers.is_empty()
+  claim never panics
+
+  outer = try @layers.last()
+  inner = outer.peel(@spelling) else panic("a word's outer layer always peels")
+  Word { family: @family, spelling: inner, layers: @layers[..@layers.size - 1] }
+}
+
+// The word itself, and then what's left as each layer comes off.
+pub fn Word.peelings(self) -> List<Word> {
+  claim result.size == @layers.size + 1
+  claim result[0].spelling == @spelling and result[@layers.size].spelling == @family.root
+
+  var stages: List<Word> = [self]
+  if @peeled() is some(inner) { stages.append(inner.peelings()) }
+  stages
+}
+
+// Whether it has three layers, or some run of pieces would give it them.
+pub fn Word.can_fill(self) -> Bool { @is_full() or Piece.all.any(piece => @is_helped_by(piece)) }
+
+// Whether the piece fits, and leaves a way to three layers.
+pub fn Word.is_helped_by(self, piece: Piece) -> Bool {
+  @plus(piece) is some(grown) and grown.can_fill()
+}

@@ -1,0 +1,32 @@
+import ./samples { built }
+
+test "a word peels back the way that it was built" {
+  expect built("HAP", [:y, :ness, :un]).peelings().map(it => it.spelling)
+    == ["UNHAPPINESS", "HAPPINESS", "HAPPY", "HAP"]
+  expect built("HAP", [:y, :un, :ness]).peelings().map(it => it.spelling)
+    == ["UNHAPPINESS", "UNHAPPY", "HAPPY", "HAP"]
+  expect built("RELY", [:able, :ity]).peelings().map(it => it.spelling)
+    == ["RELIABILITY", "RELIABLE", "RELY"]
+}
+
+test "each step has to be a listed form" {
+  expect not built("HELP", []).takes(:un)
+  expect built("HELP", [:ful]).takes(:un)
+  expect not built("HELP", [:ful, :un]).takes(:un)
+}
+
+test "a word takes no fourth layer, even if it's listed" {
+  var grown = Word(Family { root: "DO", forms: ["REDO", "REREDO", "REREREDO", "REREREREDO"] })
+  for _ in 0..3 { grown = grown.plus(:re) else panic("it should fit") }
+  expect grown.is_full() and not grown.takes(:re)
+}
+
+test "some words are dead ends, though they may take another piece" {
+  expect built("HELP", [:ful]).can_fill()
+  expect not built("HELP", [:less]).can_fill()
+  expect built("HELP", [:less]).takes(:ness)
+}
+
+test "every built-in root can reach three layers" {
+  for family in families.built_in { expect Word(family).can_fill() }
+}
