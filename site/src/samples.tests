@@ -1,5 +1,6 @@
 // Helpers that several files' tests share.
 import ./families { Family }
+import ./line { Line, Span }
 import ./pieces { Piece }
 import ./word { Word }
 
@@ -12,3 +13,5 @@ pub fn built(root: Str, added: [Piece]) -> Word {
   for piece in added { grown = grown.plus(piece) else panic("a piece didn't fit") }
   grown
 }
+
+pub fn line_of(words: [Word]) -> Line { Line { spans: words.map(it => Span { word: it }) } }

@@ -1,0 +1,72 @@
+// The power line: what hangs on each span, and how hard that pulls. Weights are in kilograms.
+import ./pieces { Piece }
+import ./word { Word }
+
+pub const span_count = 5
+
+// A span's place in the line, from the left.
+pub type Position = Int where 0 <= it < span_count
+
+// A piece that doesn't fit the word freezes onto the wire as `loose` ice.
+pub data Span { word: Word, loose: List<Piece> = [] }
+
+pub fn Span.pieces(self) -> List<Piece> { @word.pieces() + @loose }
+
+pub fn Span.load(self) -> Int {
+  claim result
+    == @word.layers.sum(layer => layer.piece.weight()) + @loose.sum(piece => piece.weight())
+
+  @pieces().sum(piece => piece.weight())
+}
+
+// Returns whether the piece joined the word.
+pub fn Span.receive(edit self, piece: Piece) -> Bool {
+  claim @load() == old @load() + piece.weight()
+  claim result == old @word.takes(piece)
+  claim if result { @word.family.forms.has(@word.spelling) } else { @word == old @word }
+
+  if @word.plus(piece) is some(grown) {
+    @word = grown
+    return true
+  }
+
+  @loose.push(piece)
+  false
+}
+
+pub data Line { spans: List<Span> } where spans.size == span_count
+
+// A span bears half the load of each neighbor.
+pub fn Line.drag(self, at: Position) -> Int {
+  left = if at > 0 { @spans[at - 1].load() } else { 0 }
+  right = if at < span_count - 1 { @spans[at + 1].load() } else { 0 }
+  (left + right) / 2
+}
+
+pub fn Line.strain(self, at: Position) -> Int { @spans[at].load() + @drag(at) }
+
+// Returns whether the piece joined the word there.
+pub fn Line.receive(edit self, at: Position, piece: Piece) -> Bool {
+  claim @strain(at) == old @strain(at) + piece.weight()
+  claim every other in 0..span_count {
+    if (other - at).abs() == 1 {
+      @strain(other) == (old self).strain(other) + piece.weight() / 2
+    }
+  }
+
+  claim every other in 0..span_count {
+    if (other - at).abs() > 1 { @strain(other) == (old self).strain(other) }
+  }
+
+  @spans[at].receive(piece)
+}
+
+pub fn Line.takes(self, piece: Piece) -> Bool { @spans.any(span => span.word.takes(piece)) }
+
+// A knock brings down a full word, and the unbroken row of full words on either side of it.
+pub fn Line.full_row(self, at: Position) -> List<Position> {
+  positions()
+    .filter(other => @spans[min(at, other)..max(at, other) + 1].all(span => span.word.is_full()))
+}
+
+pub fn positions() -> List<Position> { [0, 1, 2, 3, 4] }
