@@ -15,3 +15,11 @@ pub fn built(root: Str, added: [Piece]) -> Word {
 }
 
 pub fn line_of(words: [Word]) -> Line { Line { spans: words.map(it => Span { word: it }) } }
+
+// In this deck each root has just one way to three layers, and they all go FUL, UN, NESS.
+pub fn plain_deck() -> List<Family> {
+  ["HELP", "LAW", "FAITH", "GRACE", "TRUTH", "EVENT", "THANK", "MIND"].map(root => Family {
+    root,
+    forms: ["{root}FUL", "UN{root}FUL", "UN{root}FULNESS"],
+  })
+}

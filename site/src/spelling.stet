@@ -54,6 +54,9 @@ fn ending_changes(base: Str, piece: Piece) -> List<(Text, Text)> {
   if piece.side == :prefix { return [] }
   last = base.bytes.last() else return []
   starts_with_vowel = is_vowel(piece.letters[0])
+
+  // Otherwise Y would pass for LY, and make HELPFULLY and USABLY.
+  if piece == :y and (last == 'L' or base.ends_with("BLE")) { return [] }
   if piece == :ly and base.ends_with("BLE") { return [("LE", "")] }
   if piece == :ity and base.ends_with("BLE") { return [("LE", "IL")] }
   if last == 'Y' and piece != :ing { return [("Y", "I")] }

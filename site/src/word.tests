@@ -30,3 +30,16 @@ test "some words are dead ends, though they may take another piece" {
 test "every built-in root can reach three layers" {
   for family in families.built_in { expect Word(family).can_fill() }
 }
+
+// A spelling change could let one piece pass for another, as Y would by doubling the L in HELPFUL.
+test "a form has the same pieces however it's built" {
+  for family in families.built_in {
+    var known = Map<Text, List<Piece>>(), waiting: List<Word> = [Word(family)]
+    while waiting.pop() is some(next) {
+      used = next.pieces().sorted_by(piece => Int(piece))
+      expect (next.spelling, known.get(next.spelling) else used) == (next.spelling, used)
+      known[next.spelling] = used
+      waiting.append(Piece.all.filter_map(piece => next.plus(piece)))
+    }
+  }
+}
