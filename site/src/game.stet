@@ -12,6 +12,8 @@ pub const pieces_per_night = 72
 const minutes_per_piece = 10
 
 const points_per_layer = 10
+const points_per_letter = 50
+pub const points_per_spare_visit = 250
 
 // The roots in the order that they're hung. After the last, they start again.
 pub type Deck = List<Family> where it.size >= span_count
@@ -21,21 +23,33 @@ pub type Game {
   pub readonly line: Line,
   pub readonly falling: Piece?,
   pub readonly landed: Int = 0,
+  pub readonly crew_visits: Int,
+  // The full words that have been knocked off, in order.
+  pub readonly shed: List<Word> = [],
   points: Int = 0,
+  deck: Deck,
+  next_root: Int = span_count,
   rng: Rng,
 }
   claim if @falling is some(piece) { @line.takes(piece) }
   claim 0 <= @landed <= pieces_per_night
   claim if @landed == pieces_per_night { @falling is none }
+  // The rain only lets up early if there's nothing that could fit.
+  claim if @falling is none and @landed < pieces_per_night {
+    every piece: Piece { not @line.takes(piece) }
+  }
+  claim @crew_visits >= 0
 
 pub fn Game.new(weather: Weather, deck: Deck, seed: Int) -> Game {
   var rng = random.new(seed)
   wire = Line { spans: deck[..span_count].map(family => Span { word: Word(family) }) }
   falling = cloud.next_piece(wire, edit rng)
-  Game { weather, line: wire, falling, rng }
+  Game { weather, line: wire, falling, crew_visits: weather.crew_visits, deck, rng }
 }
 
-pub fn Game.score(self) -> Int { @points }
+pub fn Game.score(self) -> Int {
+  @points + (if @ending() is some(:dawn) { @crew_visits * points_per_spare_visit } else { 0 })
+}
 
 // How much of the night has passed, from 0 to 1.
 pub fn Game.progress(self) -> F64 { F64(@landed) / F64(pieces_per_night) }
@@ -54,11 +68,24 @@ pub fn Game.snapped_span(self) -> Position? {
   positions().filter(at => @line.strain(at) > @weather.limit).max_by(at => @line.strain(at))
 }
 
+// The line is :frozen when no word can take a piece, and none can be taken down.
+pub type Ending = dawn | snapped(Position) | frozen
+
+pub fn Game.ending(self) -> Ending? {
+  if @snapped_span() is some(at) { return :snapped(at) }
+
+  // A word that the night's last piece fills can still be knocked off.
+  if @falling is not none or @line.spans.any(span => span.word.is_full()) { return none }
+  if @landed == pieces_per_night { return :dawn }
+  if @crew_visits > 0 and @line.spans.any(span => not span.is_bare()) { return none }
+  :frozen
+}
+
 pub data Landing { piece: Piece, fits: Bool, points: Int }
 
 // Lands the falling piece on a span, and starts the next. Returns none if there's none to land.
 pub fn Game.land(edit self, at: Position) -> Landing? {
-  claim (result is none) == (old @falling is none or old @snapped_span() is not none)
+  claim (result is none) == (old @falling is none or old @ending() is not none)
   claim if result is none { identical(self, old self) }
   claim if result is some(landing) {
     landing.piece == old @falling
@@ -69,7 +96,7 @@ pub fn Game.land(edit self, at: Position) -> Landing? {
     other == at or @line.spans[other] == (old @line).spans[other]
   }
 
-  if @snapped_span() is not none { return none }
+  if @ending() is not none { return none }
   piece = try @falling
   fits = @line.receive(at, piece)
   points = if fits { points_per_layer * @line.spans[at].word.layers.size } else { 0 }
@@ -77,4 +104,87 @@ pub fn Game.land(edit self, at: Position) -> Landing? {
   @landed += 1
   @falling = if @landed < pieces_per_night { cloud.next_piece(@line, edit @rng) } else { none }
   Landing { piece, fits, points }
+}
+
+// What knocking a span does. The last two are refusals.
+pub type Knock = shed(row: List<Position>, points: Int) | crew | no_visits_left | nothing_to_do
+
+pub fn Knock.is_allowed(self) -> Bool { self is :shed(_, _) | :crew }
+
+// What `knock` would do now.
+pub fn Game.offer(self, at: Position) -> Knock {
+  if @ending() is not none or @line.spans[at].is_bare() { return :nothing_to_do }
+  if not @line.spans[at].word.is_full() {
+    return if @crew_visits > 0 { :crew } else { :no_visits_left }
+  }
+
+  row = @line.full_row(at)
+  letters = row.sum(other => @line.spans[other].word.spelling.size)
+  :shed(row, letters * points_per_letter * row.size)
+}
+
+// Takes down a span's word and its loose ice, and hangs a new root there.
+pub fn Game.knock(edit self, at: Position) -> Knock {
+  spec was_full = old @line.spans[at].word.is_full()
+  claim if not result.is_allowed() { identical(self, old self) }
+  claim if result.is_allowed() { @line.spans[at].load() == 0 }
+  claim if was_full and old @ending() is none {
+    result is :shed(_, _) and @crew_visits >= old @crew_visits
+  }
+
+  claim if not was_full and result.is_allowed() {
+    @crew_visits == old @crew_visits - 1 and @points == old @points
+  }
+
+  // Knocking never adds weight anywhere.
+  claim every other in 0..span_count {
+    @line.spans[other].load() <= (old @line).spans[other].load()
+  }
+
+  knock = @offer(at)
+  match knock {
+    :shed(row, points) => {
+      @points += points
+      @crew_visits += row.size - 1
+      @shed.append(row.map(other => @line.spans[other].word))
+      @rehang(row)
+    }
+    :crew => {
+      @crew_visits -= 1
+      @rehang([at])
+    }
+    :no_visits_left | :nothing_to_do => {}
+  }
+
+  knock
+}
+
+// If the falling piece fitted only a word that has gone, another takes its place.
+fn Game.rehang(edit self, row: [Position]) {
+  claim every at in 0..span_count {
+    if row.has(at) { @line.spans[at].is_bare() } else { @line.spans[at] == (old @line).spans[at] }
+  }
+
+  for at in row {
+    @line.spans[at] = Span { word: Word(@deck[@next_root.floor_mod(@deck.size)]) }
+    @next_root += 1
+  }
+
+  still_fits = @falling is some(piece) and @line.takes(piece)
+  if not still_fits and @landed < pieces_per_night { @falling = cloud.next_piece(@line, edit @rng) }
+}
+
+// A player is never left in a game that goes on with no move to make.
+pub proof fn is_never_stuck(game: Game) {
+  claim if every at in 0..span_count { game.offer(at) returns _ } {
+    game.ending() is not none
+      or game.falling is not none
+      or any at in 0..span_count { game.offer(at).is_allowed() }
+  }
+
+  if game.line.spans.find_where(span => span.word.is_full()) is some(at) {
+    prove game.ending() is not none or game.offer(at).is_allowed()
+  } else if game.line.spans.find_where(span => not span.is_bare()) is some(at) {
+    prove game.ending() is not none or game.falling is not none or game.offer(at).is_allowed()
+  }
 }

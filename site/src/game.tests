@@ -1,7 +1,7 @@
 import ./samples { built, line_of, plain_deck }
 
 fn game_with(words: [Word], falling: Piece?) -> Game {
-  Game { ..Game(:storm, plain_deck(), 1), line: line_of(words), falling }
+  Game { ..Game(:rain, plain_deck(), 1), line: line_of(words), falling }
 }
 
 fn bare() -> Word { built("LAW", []) }
@@ -31,5 +31,71 @@ test "the wire holds at its limit, and snaps past it" {
 test "the clock runs from six in the evening to six in the morning" {
   (landed, shown) =
     each((0, "6:00 pm"), (35, "11:50 pm"), (36, "12:00 am"), (43, "1:10 am"), (72, "6:00 am"))
-  expect Game { ..Game(:storm, plain_deck(), 1), falling: none, landed }.clock() == shown
+  expect Game { ..Game(:rain, plain_deck(), 1), falling: none, landed }.clock() == shown
+}
+
+test "a full word is knocked off for fifty points a letter, and the next root is hung" {
+  var game = game_with([bare(), full(), bare(), full(), bare()], :ful)
+  expect game.knock(1) == :shed([1], 650)
+  expect game.score() == 650 and game.crew_visits == 3
+  expect game.line.spans[1].word.spelling == "EVENT" and game.line.spans[3].word.is_full()
+  expect game.shed == [full()] and game.falling == :ful
+  expect game.knock(1) == :nothing_to_do
+}
+
+test "a row multiplies the score, and earns a visit for each extra word" {
+  var game = game_with([full(), built("HAP", [:y, :un, :ly]), full(), bare(), bare()], :ful)
+  expect game.knock(each(0, 1, 2)) == :shed([0, 1, 2], (13 + 9 + 13) * 50 * 3)
+  expect game.crew_visits == 5
+  expect game.line.spans.map(span => span.word.spelling) == ["EVENT", "THANK", "MIND", "LAW", "LAW"]
+}
+
+test "a smaller word costs a visit, until there are none left" {
+  small = built("HAP", [:y, :un])
+  var game = game_with([small, small, small, small, bare()], :ful)
+  for at in 0..3 { expect game.knock(at) == :crew }
+  expect game.crew_visits == 0 and game.score() == 0 and game.shed.is_empty()
+  expect game.knock(3) == :no_visits_left
+  expect game.line.spans[3].word == small
+}
+
+test "a piece is replaced if the crew takes the only word that it fits" {
+  var game = game_with([built("HAP", [:y]), bare(), bare(), bare(), bare()], :ness)
+  _ = game.knock(0)
+  expect game.falling == :ful
+}
+
+test "when nothing fits, the rain waits for the crew, and without one the line is frozen" {
+  stuck = built("HELP", [:ing])
+  var game = game_with([stuck, stuck, stuck, stuck, stuck], none)
+  expect Game { ..game, crew_visits: 0 }.ending() == :frozen
+  expect game.ending() is none and game.land(0) is none
+  _ = game.knock(0)
+  expect game.falling == :ful
+}
+
+test "dawn waits for the last full word, and pays for spare visits" {
+  words = [built("HELP", [:ful, :un]), bare(), bare(), bare(), bare()]
+  var game = Game { ..game_with(words, :ness), landed: 71 }
+  _ = game.land(0)
+  expect game.falling is none and game.ending() is none
+  _ = game.knock(0)
+  expect game.ending() == :dawn and game.score() == 30 + 650 + 3 * 250
+}
+
+// This player sheds each word at once, and steers each piece to a word that it helps. On a
+// weaker wire they'd have to watch the strain as well.
+test "a careful player sees the dawn" (seed: u16) {
+  var rng = random.new(seed), deck = families.built_in
+  rng.shuffle(edit deck)
+  var game = Game(:drizzle, deck, seed)
+  while game.ending() is none {
+    piece = game.falling else panic("the rain stopped")
+    at = positions().first_where(it => game.line.spans[it].word.is_helped_by(piece))
+      else panic("the piece helps no word")
+    _ = game.land(at)
+    if game.line.spans[at].word.is_full() { _ = game.knock(at) }
+  }
+
+  expect game.ending() == :dawn
 }

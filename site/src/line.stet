@@ -12,6 +12,8 @@ pub data Span { word: Word, loose: List<Piece> = [] }
 
 pub fn Span.pieces(self) -> List<Piece> { @word.pieces() + @loose }
 
+pub fn Span.is_bare(self) -> Bool { @word.layers.is_empty() and @loose.is_empty() }
+
 pub fn Span.load(self) -> Int {
   claim result
     == @word.layers.sum(layer => layer.piece.weight()) + @loose.sum(piece => piece.weight())
