@@ -1,0 +1,28 @@
+// Paints one whole frame, from back to front.
+import browser
+import ../stage { Stage }
+import ./brush { Pen }
+import ./sky
+import ./town
+
+pub fn paint(pen: Pen, time: F64) {
+  on = fit(pen) else return
+  sky.paint(pen, on, 0)
+  town.paint(pen, on, 1)
+  sky.paint_rain(pen, on, time, 1)
+  sky.paint_clouds(pen, on, time)
+}
+
+// Gives the canvas a pixel for each of the screen's, and scales the pen to the stage's units.
+fn fit(pen: Pen) -> Stage? {
+  canvas = pen.canvas
+  sharpness = min(window.device_pixel_ratio, 2.0)
+  width = (F64(canvas.client_width) * sharpness).to_int_clamped(0, 8192)
+  height = (F64(canvas.client_height) * sharpness).to_int_clamped(0, 8192)
+  if width == 0 or height == 0 { return none }
+  if canvas.width != width { canvas.width = width }
+  if canvas.height != height { canvas.height = height }
+  zoom = F64(height) / stage.height
+  pen.set_transform(zoom, 0, 0, zoom, 0, 0)
+  Stage { width: F64(width) / zoom }
+}
