@@ -11,6 +11,8 @@ const margin = 0.02
 
 pub data Point { x: F64, y: F64 }
 
+pub fn Point.moved(self, right: F64, down: F64) -> Point { Point { x: @x + right, y: @y + down } }
+
 pub data Stage { width: F64 }
 
 pub fn Stage.span_width(self) -> F64 { @width * (1.0 - 2.0 * margin) / F64(span_count) }

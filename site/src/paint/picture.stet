@@ -1,16 +1,19 @@
 // Paints one whole frame, from back to front.
 import browser
+import ../scene { Scene, Subject }
 import ../stage { Stage }
 import ./brush { Pen }
 import ./sky
 import ./town
+import ./wires
 
-pub fn paint(pen: Pen, time: F64) {
+pub fn paint(pen: Pen, scene: Scene, subject: Subject) {
   on = fit(pen) else return
-  sky.paint(pen, on, 0)
+  sky.paint(pen, on, subject.progress)
   town.paint(pen, on, 1)
-  sky.paint_rain(pen, on, time, 1)
-  sky.paint_clouds(pen, on, time)
+  sky.paint_rain(pen, on, scene.time, 1)
+  wires.paint(pen, on, scene, subject)
+  sky.paint_clouds(pen, on, scene.time)
 }
 
 // Gives the canvas a pixel for each of the screen's, and scales the pen to the stage's units.

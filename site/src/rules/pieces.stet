@@ -1,6 +1,7 @@
 // The prefixes and suffixes that fall as freezing rain.
 
 const kilograms_per_letter = 2
+pub const heaviest_weight = 8
 
 pub type Side = prefix | suffix
 
@@ -30,7 +31,7 @@ pub table Piece | letters: Str | side: Side {
 // The weight is in kilograms, and goes by the piece as it falls, however it's spelled on a word.
 pub fn Piece.weight(self) -> Int {
   // Half of it drags on each neighbor, and that's never rounded away.
-  claim 2 <= result <= 8 and result % 2 == 0
+  claim 2 <= result <= heaviest_weight and result % 2 == 0
 
   @letters.size * kilograms_per_letter
 }

@@ -1,0 +1,69 @@
+// What the picture is of, and the parts of it that move smoothly toward that.
+import ./rules/families
+import ./rules/line { Line, Position, Span, positions, span_count }
+import ./rules/pieces { Piece, heaviest_weight }
+import ./rules/word { Word }
+import ./stage { Point, Stage, wire_y }
+
+pub data Subject { line: Line, limit: Int, progress: F64 = 0.0 }
+
+// A span's strain, as a share of what it can bear.
+pub fn Subject.stress(self, at: Position) -> F64 { F64(@line.strain(at)) / F64(@limit) }
+
+// Whether one more piece could be enough to snap it.
+pub fn Subject.is_at_risk(self, at: Position) -> Bool {
+  @line.strain(at) + heaviest_weight > @limit
+}
+
+// The first screen's line shows one word growing, a layer to a span.
+pub fn showcase() -> Subject {
+  growth: List<Piece> = [:y, :un, :ness]
+  var spans = List.filled_by(4, layers => sample_span("HAP", growth[..layers]))
+  spans.push(sample_span("RELY", [:able]))
+  Subject { line: Line { spans }, limit: 40 }
+}
+
+fn sample_span(root: Str, added: [Piece]) -> Span {
+  family = families.built_in.first_where(it => it.root == root) else panic("there's no such root")
+  var span = Span { word: Word(family) }
+  for piece in added { _ = span.receive(piece) }
+  span
+}
+
+// A wire's sag follows its stress like a spring, so it bounces when the load changes.
+data Spring { value: F64 = 0.0, speed: F64 = 0.0 }
+
+fn Spring.follow(edit self, target: F64, seconds: F64) {
+  // A longer step would make it swing ever wider.
+  step = min(seconds, 0.05)
+  @speed += ((target - @value) * 110.0 - @speed * 6.0) * step
+  @value += @speed * step
+}
+
+pub type Scene { pub readonly time: F64 = 0.0, sags: List<Spring> }
+
+pub fn Scene.new() -> Scene { Scene { sags: List.filled(span_count, Spring {}) } }
+
+pub fn Scene.advance(edit self, subject: Subject, seconds: F64) {
+  @time += seconds
+  for at in positions() { @sags[at].follow(subject.stress(at), seconds) }
+}
+
+// A pole leans toward whichever of its spans pulls harder.
+pub fn Scene.pole_top(self, on: Stage, pole: Int) -> Point {
+  left = if pole > 0 { @sags[pole - 1].value } else { 0.0 }
+  right = if pole < span_count { @sags[pole].value } else { 0.0 }
+  Point { x: on.x(F64(pole) + (right - left) * 0.04), y: wire_y }
+}
+
+// The point of a span's wire that's `along` it, from 0 to 1.
+pub fn Scene.wire_point(self, on: Stage, at: Position, along: F64) -> Point {
+  (left, right) = (@pole_top(on, at), @pole_top(on, at + 1))
+  sag = (0.14 + @sags[at].value) * min(on.span_width() * 0.5, 84.0)
+  Point { x: left.x + (right.x - left.x) * along, y: wire_y + sag * 4.0 * along * (1.0 - along) }
+}
+
+// The middle of the top edge of a span's word.
+pub fn Scene.word_point(self, on: Stage, at: Position) -> Point {
+  Point { x: on.middle(at), y: @wire_point(on, at, 0.5).y + 24.0 }
+}
