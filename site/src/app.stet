@@ -1,26 +1,47 @@
 // Ice on the Lines: a game of prefixes and suffixes, on a power line in freezing rain.
 import browser
+import ./controls
 import ./paint/picture
-import ./scene { Scene, showcase }
+import ./roots { Roots, ShuffledRoots }
+import ./session
+import ./views/dashboard
+import ./views/welcome
+
+with Roots = ShuffledRoots {}
 
 fn animate(canvas: HTMLCanvasElement) {
   pen = canvas.get_context("2d") else return
-  subject = showcase()
-  var moving = Scene(), last_frame = await Window.next_frame()
+  var last_frame = await Window.next_frame()
   loop {
     now = await Window.next_frame()
-    moving.advance(subject, (now - last_frame) / 1000.0)
+
+    // A hidden tab gets no frames, so a long gap counts as a short one.
+    session.advance(min(now - last_frame, 250.0) / 1000.0)
     last_frame = now
-    picture.paint(pen, moving, subject)
+    picture.paint(pen, session.scene, session.subject)
   }
 }
 
+fn describe_picture() -> Text {
+  falling = session.subject.falling else return "Words hang from a power line, above a town"
+  "{falling.piece.label()} is falling toward {session.subject.line.spans[session.aim].word.spelling}"
+}
+
 view Page() {
-  <main class="dark">
-    <canvas
-      role="img"
-      aria-label="A town in freezing rain"
-      on.mount={await animate(element)}
-    ></canvas>
+  <main class="dark" on.keydown={controls.press_key(event)}>
+    <div class="stage">
+      <canvas
+        role="img"
+        aria-label={describe_picture()}
+        on.mount={await animate(element)}
+        on.pointermove={controls.move_pointer(event)}
+        on.pointerdown={controls.press_pointer(event)}
+      ></canvas>
+      <header>
+        if session.game is some(game) { <dashboard.Figures game={game}/> }
+      </header>
+      if session.game is none { <welcome.Title/> }
+    </div>
+    if session.game is some(game) { <dashboard.Gauges game={game}/> } else { <welcome.Forecast/> }
   </main>
 }

@@ -1,19 +1,23 @@
 // What the picture is of, and the parts of it that move smoothly toward that.
 import ./rules/families
 import ./rules/line { Line, Position, Span, positions, span_count }
-import ./rules/pieces { Piece, heaviest_weight }
+import ./rules/pieces { Piece }
 import ./rules/word { Word }
 import ./stage { Point, Stage, wire_y }
 
-pub data Subject { line: Line, limit: Int, progress: F64 = 0.0 }
+// `descent` runs from 0 in the clouds to 1 at the wire.
+pub data Falling { piece: Piece, descent: F64 }
+
+pub data Subject {
+  line: Line,
+  limit: Int,
+  progress: F64 = 0.0,
+  falling: Falling? = none,
+  aim: Position? = none,
+}
 
 // A span's strain, as a share of what it can bear.
 pub fn Subject.stress(self, at: Position) -> F64 { F64(@line.strain(at)) / F64(@limit) }
-
-// Whether one more piece could be enough to snap it.
-pub fn Subject.is_at_risk(self, at: Position) -> Bool {
-  @line.strain(at) + heaviest_weight > @limit
-}
 
 // The first screen's line shows one word growing, a layer to a span.
 pub fn showcase() -> Subject {
@@ -40,14 +44,24 @@ fn Spring.follow(edit self, target: F64, seconds: F64) {
   @value += @speed * step
 }
 
-pub type Scene { pub readonly time: F64 = 0.0, sags: List<Spring> }
+// `aim` glides from span to span.
+pub type Scene {
+  pub readonly time: F64 = 0.0,
+  pub readonly aim: F64 = 2.0,
+  pub readonly progress: F64 = 0.0,
+  sags: List<Spring>,
+}
 
 pub fn Scene.new() -> Scene { Scene { sags: List.filled(span_count, Spring {}) } }
 
 pub fn Scene.advance(edit self, subject: Subject, seconds: F64) {
   @time += seconds
+  @progress = approach(@progress, subject.progress, seconds * 2.0)
+  if subject.aim is some(at) { @aim = approach(@aim, F64(at), seconds * 18.0) }
   for at in positions() { @sags[at].follow(subject.stress(at), seconds) }
 }
+
+fn approach(from: F64, to: F64, pull: F64) -> F64 { to + (from - to) * (-pull).exp() }
 
 // A pole leans toward whichever of its spans pulls harder.
 pub fn Scene.pole_top(self, on: Stage, pole: Int) -> Point {

@@ -3,17 +3,22 @@ import browser
 import ../scene { Scene, Subject }
 import ../stage { Stage }
 import ./brush { Pen }
+import ./falling
 import ./sky
 import ./town
 import ./wires
 
 pub fn paint(pen: Pen, scene: Scene, subject: Subject) {
   on = fit(pen) else return
-  sky.paint(pen, on, subject.progress)
+  sky.paint(pen, on, scene.progress)
   town.paint(pen, on, 1)
   sky.paint_rain(pen, on, scene.time, 1)
+  if subject.aim is not none { falling.paint_beam(pen, on, scene) }
   wires.paint(pen, on, scene, subject)
   sky.paint_clouds(pen, on, scene.time)
+  if subject.falling is some(piece) and subject.aim is some(aim) {
+    falling.paint_piece(pen, on, scene, piece, aim)
+  }
 }
 
 // Gives the canvas a pixel for each of the screen's, and scales the pen to the stage's units.

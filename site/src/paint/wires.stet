@@ -17,7 +17,7 @@ pub fn paint(pen: Pen, on: Stage, scene: Scene, subject: Subject) {
     span = subject.line.spans[at]
     wire = List.filled_by(segments + 1, i => scene.wire_point(on, at, F64(i) / F64(segments)))
     paint_hanging_word(pen, on, scene, at, span)
-    paint_wire(pen, wire, span.load(), subject.is_at_risk(at), scene.time)
+    paint_wire(pen, wire, span.load(), subject.line.is_at_risk(at, subject.limit), scene.time)
     paint_loose_ice(pen, on, scene, at, span)
   }
 

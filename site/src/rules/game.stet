@@ -54,6 +54,9 @@ pub fn Game.score(self) -> Int {
 // How much of the night has passed, from 0 to 1.
 pub fn Game.progress(self) -> F64 { F64(@landed) / F64(pieces_per_night) }
 
+// By dawn, a piece falls twice as fast as it did at dusk.
+pub fn Game.fall_seconds(self) -> F64 { @weather.fall_seconds * (1.0 - @progress() / 2.0) }
+
 pub fn Game.clock(self) -> Text {
   minutes = (18 * 60 + @landed * minutes_per_piece) % (24 * 60)
   hour = (minutes / 60 + 11) % 12 + 1

@@ -1,5 +1,5 @@
 // The power line: what hangs on each span, and how hard that pulls. Weights are in kilograms.
-import ./pieces { Piece }
+import ./pieces { Piece, heaviest_weight }
 import ./word { Word }
 
 pub const span_count = 5
@@ -46,6 +46,11 @@ pub fn Line.drag(self, at: Position) -> Int {
 }
 
 pub fn Line.strain(self, at: Position) -> Int { @spans[at].load() + @drag(at) }
+
+// Whether one more piece could be enough to take the span past the limit.
+pub fn Line.is_at_risk(self, at: Position, limit: Int) -> Bool {
+  @strain(at) + heaviest_weight > limit
+}
 
 // Returns whether the piece joined the word there.
 pub fn Line.receive(edit self, at: Position, piece: Piece) -> Bool {

@@ -1,0 +1,55 @@
+dl { display: flex; gap: min(2.5rem, 3.5vw); margin: 0; white-space: nowrap; }
+dt { color: var(--mist); font-size: 0.7rem; }
+dd { margin: 0; font-size: clamp(1rem, 3.4vmin, 1.5rem); font-weight: 700; line-height: 1.1; }
+.score { min-width: 2em; color: var(--lamp); }
+
+/* The side padding is the margin in stage.stet, so that each gauge is under its span. */
+ol {
+  display: grid;
+  grid-template-columns: repeat(5, minmax(0, 1fr));
+  margin: 0;
+  padding: 0 2% 0.5rem;
+  list-style: none;
+}
+
+.gauge {
+  --ice: #8fdcf7;
+  display: grid;
+  align-content: center;
+  gap: 0.4rem;
+  margin: 0;
+  padding: 0.25rem min(0.75rem, 0.8vw);
+  border-radius: 0 0 0.75rem 0.75rem;
+  container-type: inline-size;
+  transition: background 0.15s;
+}
+
+.aimed { background: rgb(143 220 247 / 0.1); }
+.at-risk { --ice: #ff8a76; }
+
+.reading {
+  display: flex;
+  align-items: center;
+  justify-content: space-between;
+  color: var(--mist);
+  font-size: 0.75rem;
+  line-height: 1.2;
+  white-space: nowrap;
+}
+
+.strain b { color: var(--ice); font-size: 1rem; }
+.layers { display: flex; gap: 5px; padding: 2px; }
+.layers i { width: 8px; height: 8px; border: 1px solid var(--mist); rotate: 45deg; }
+.layers .filled { border-color: white; background: white; }
+
+.bar { display: flex; height: 7px; overflow: hidden; border-radius: 4px; background: #232f55; }
+.bar div { flex: none; background: var(--ice); transition: width 0.3s; }
+.drag { opacity: 0.45; }
+
+@container (width < 13.5rem) {
+  .parts { display: none; }
+}
+
+@container (width < 7rem) {
+  .reading { flex-direction: column; }
+}

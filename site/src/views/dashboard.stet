@@ -1,0 +1,40 @@
+// The figures above the picture, and the gauges below it.
+import ../rules/game { Game }
+import ../rules/line { Position, positions }
+import ../rules/word { full_layers }
+import ../session
+
+pub view Figures(game: Game) {
+  <dl>
+    <div><dt>"Score"</dt><dd class="score">{game.score().with_commas()}</dd></div>
+    <div><dt>"Dawn at 6"</dt><dd class="clock">{game.clock()}</dd></div>
+    <div><dt>"Crew visits"</dt><dd class="visits">{game.crew_visits}</dd></div>
+  </dl>
+}
+
+pub view Gauges(game: Game) {
+  <ol aria-label="The spans">
+    for at in positions() { <Gauge game={game} at={at}/> }
+  </ol>
+}
+
+view Gauge(game: Game, at: Position) {
+  span = game.line.spans[at]
+  (load, drag, limit) = (span.load(), game.line.drag(at), game.weather.limit)
+  layers = span.word.layers.size
+
+  <li class="gauge" class.aimed={session.aim == at} class.at-risk={game.line.is_at_risk(at, limit)}>
+    <span class="word sr-only">{span.word.spelling}</span>
+    <div class="reading">
+      <span class="layers" role="img" aria-label={layers.with_noun("layer", "layers")}>
+        for layer in 0..full_layers { <i class.filled={layer < layers}></i> }
+      </span>
+      <span class="parts">"load {load} + drag {drag}"</span>
+      <span class="strain"><b>{game.line.strain(at)}</b>"/{limit} kg"</span>
+    </div>
+    <div class="bar">
+      <div class="load" style.width="{F64(load * 100) / F64(limit)}%"></div>
+      <div class="drag" style.width="{F64(drag * 100) / F64(limit)}%"></div>
+    </div>
+  </li>
+}

@@ -1,0 +1,37 @@
+// The first screen.
+import ../rules/weather { Weather }
+import ../session
+
+pub view Title() {
+  <hgroup>
+    <h1>"Ice on the Lines"</h1>
+    <p>
+      "It’s raining prefixes and suffixes. Steer each one onto a word that it fits, "
+      "and knock the word off at three layers, before its weight snaps the wire. "
+      <strong>"Keep the lights on until dawn."</strong>
+    </p>
+  </hgroup>
+}
+
+table blurb(weather: Weather) -> Str {
+  :drizzle => "Shows what each piece makes"
+  :rain    => "Trust your own ear"
+  :storm   => "Fast ice on a weak wire"
+}
+
+pub view Forecast() {
+  <div class="forecast" role="group" aria-label="Choose tonight’s weather">
+    for weather in Weather.all {
+      is_first = weather == :drizzle
+      <button
+        class.primary={is_first}
+        autofocus={is_first}
+        aria-label="Play {weather.title}"
+        on.click={session.start(weather)}
+      >
+        <strong><span class="wide-only">"Play "</span>{weather.title}</strong>
+        <small>{blurb(weather)}</small>
+      </button>
+    }
+  </div>
+}
