@@ -10,9 +10,21 @@
   background: var(--night);
 }
 
+/* The look's grays are turned to the blues of the night. */
+main.dark {
+  --background: #0b1126;
+  --card: #141d3d;
+  --popover: #141d3d;
+  --secondary: #232f55;
+  --muted: #1b264a;
+  --accent: #2c3b69;
+  --border: #2c3b69;
+  --muted-foreground: var(--mist);
+}
+
 main {
   display: grid;
-  grid-template: minmax(0, 1fr) 7rem / minmax(0, 1fr);
+  grid-template: minmax(0, 1fr) 2.5rem 6.75rem / minmax(0, 1fr);
   height: 100dvh;
   outline: none;
   background: var(--night);
@@ -29,4 +41,13 @@ canvas { display: block; width: 100%; height: 100%; touch-action: none; }
   inset: 0.5rem max(2%, 0.6rem) auto;
   display: flex;
   align-items: center;
+}
+
+.caption {
+  place-self: center;
+  margin: 0;
+  padding: 0 2%;
+  font-size: clamp(0.72rem, 1.6vw, 1.05rem);
+  line-height: 1.15;
+  text-align: center;
 }

@@ -42,6 +42,9 @@ view Page() {
       </header>
       if session.game is none { <welcome.Title/> }
     </div>
+    <p class="caption" role="status">
+      if session.game is none { "Choose tonight’s weather." } else { "{session.caption}" }
+    </p>
     if session.game is some(game) { <dashboard.Gauges game={game}/> } else { <welcome.Forecast/> }
   </main>
 }

@@ -3,12 +3,13 @@ import widgets/shortcuts { Command }
 import ./session
 import ./stage
 
-pub type Action = left | right | drop
+pub type Action = left | right | drop | knock
 
 pub const commands: List<Command<Action>> = [
   Command { id: Action.left, label: "Steer left", keys: "left" },
   Command { id: Action.right, label: "Steer right", keys: "right" },
   Command { id: Action.drop, label: "Drop the piece", keys: "down" },
+  Command { id: Action.knock, label: "Knock off, or call the crew", keys: "up" },
 ]
 
 var listener = shortcuts.Listener()
@@ -23,6 +24,7 @@ pub fn press_key(event: KeyEvent) {
     :left => session.aim_at(session.aim - 1)
     :right => session.aim_at(session.aim + 1)
     :drop => session.drop()
+    :knock => session.knock(session.aim)
   }
 }
 
@@ -32,5 +34,15 @@ pub fn move_pointer(event: PointerEvent) { session.aim_at(stage.span_under(event
 pub fn press_pointer(event: PointerEvent) {
   if event.button != 0 { return }
   at = stage.span_under(event.x / event.width)
-  if at == session.aim { session.drop() } else { session.aim_at(at) }
+  is_below_wire = event.y / event.height * stage.height > stage.wire_y
+  if not session.has_settled {
+    // The second half of a double click mustn't make another move.
+    session.aim_at(at)
+  } else if is_below_wire and session.subject.line.spans[at].word.is_full() {
+    session.knock(at)
+  } else if at == session.aim {
+    session.drop()
+  } else {
+    session.aim_at(at)
+  }
 }

@@ -28,3 +28,27 @@ pub fn picture(tab: BrowserTab) -> Text { tab.name_of(css("canvas")) }
 
 // In the usual window, this is the middle of a span.
 pub fn span_x(at: Int) -> F64 { 148.5 + 245.8 * F64(at) }
+
+pub fn caption(tab: BrowserTab) -> Text { tab.texts(css(".caption")).join("") }
+
+pub fn knock_button(at: Int) -> Text { css(".gauge:nth-child({at + 1}) button") }
+
+pub fn steer(tab: BrowserTab, at: Int) { tab.point_at(css("canvas"), span_x(at), 250) }
+
+pub fn drop_on(tab: BrowserTab, at: Int) {
+  steer(tab, at)
+  tab.press("down")
+  wait(500ms)
+}
+
+// Only RE ever falls on these roots, so a test can work out a whole game. A layer weighs 4 kg.
+pub data EchoRoots {}
+
+pub EchoRoots is Roots {
+  fn deck(self, _seed: Int) -> List<Family> {
+    ["DO", "TRY", "MAKE", "PAINT", "RUN", "SET", "MIX"].map(root => Family {
+      root,
+      forms: ["RE{root}", "RERE{root}", "RERERE{root}"],
+    })
+  }
+}

@@ -1,20 +1,25 @@
 // The game that's being played, and what the player can do to it.
+import ./captions
 import ./roots { Roots }
 import ./rules/game { Game }
 import ./rules/line { Position, span_count }
 import ./rules/weather { Weather }
 import ./scene { Falling, Scene, Subject, showcase }
 
-// A new piece can't be dropped for this long, so a double click drops only one.
-const forming_seconds = 0.4
+// A new piece can't be dropped for this long, since the press was probably meant for the last one.
+const settling_seconds = 0.3
 
 pub var game: Game? = none
 pub var aim: Position = 2
 pub var scene = Scene()
 
 var fallen_seconds = 0.0
+var seconds_since_move = 0.0
+var last_move = ""
 
 pub live is_running = @game is some(game) and game.ending() is none
+pub live has_settled = @seconds_since_move >= settling_seconds
+pub live caption = (if @game is some(game) { captions.lull(game) } else { none }) else @last_move
 pub live subject = if @game is some(game) { subject_of(game) } else { showcase() }
 
 fn subject_of(night: Game) -> Subject {
@@ -35,10 +40,13 @@ fn subject_of(night: Game) -> Subject {
 pub fn start(weather: Weather) {
   @game = Game(weather, Roots.deck(Random.below(1 << 40)), Random.below(1 << 40))
   @aim = 2
+  @last_move = captions.opening(Window.matches_media("(pointer: coarse)"))
+  @seconds_since_move = 0.0
   @fallen_seconds = 0.0
 }
 
 pub fn advance(seconds: F64) {
+  @seconds_since_move += seconds
   if @is_running and @game is some(game) and game.falling is not none {
     @fallen_seconds += seconds
     if @fallen_seconds >= game.fall_seconds() { land() }
@@ -52,12 +60,26 @@ pub fn aim_at(at: Int) {
 }
 
 pub fn drop() {
-  if @is_running and @fallen_seconds >= forming_seconds { land() }
+  if @is_running and @fallen_seconds >= settling_seconds { land() }
 }
 
 fn land() {
-  var next = @game else return
-  _ = next.land(@aim) else return
+  before = @game else return
+  var next = before
+  landing = next.land(@aim) else return
   @game = next
+  @last_move = captions.landing(before.line, @aim, landing.piece)
+  @seconds_since_move = 0.0
   @fallen_seconds = 0.0
+}
+
+pub fn knock(at: Position) {
+  if not @is_running { return }
+  before = @game else return
+  var next = before
+  done = next.knock(at)
+  @game = next
+  @last_move = captions.knock(before.line, at, done)
+  if done.is_allowed() { @seconds_since_move = 0.0 }
+  if next.falling != before.falling { @fallen_seconds = 0.0 }
 }

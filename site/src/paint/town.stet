@@ -52,13 +52,13 @@ fn paint_house(pen: Pen, number: Int, x: F64, power: F64) {
   floors = if noise(number, 8) > 0.6 { 2 } else { 1 }
   (width, walls) = (mix(40, 54, noise(number, 9)), 10.0 + 16.0 * F64(floors))
   eaves = road_y - 10.0 - walls
+  glow(pen, x, eaves + walls * 0.6, 56, "255 190 90", 0.3 * power)
   pen.fill_style = "#101833"
   pen.fill_rect(x - width / 2.0, eaves, width, walls)
   pen.fill_rect(x + width * 0.2, eaves - 20.0, 6, 16)
   pen.fill_style = "#6f87b8"
   spike(pen, x, eaves, width + 12.0, -19)
 
-  glow(pen, x, eaves + walls * 0.6, 46, "255 190 90", 0.2 * power)
   for window_number in 0..floors * 2 {
     brightness = power * mix(0.45, 1, noise(number, 10 + window_number))
     pen.fill_style = "rgb(255 208 116 / {(0.04 + brightness).to_fixed(3)})"

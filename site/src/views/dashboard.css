@@ -19,7 +19,7 @@ ol {
   gap: 0.4rem;
   margin: 0;
   padding: 0.25rem min(0.75rem, 0.8vw);
-  border-radius: 0 0 0.75rem 0.75rem;
+  border-radius: 0.75rem;
   container-type: inline-size;
   transition: background 0.15s;
 }
@@ -46,10 +46,19 @@ ol {
 .bar div { flex: none; background: var(--ice); transition: width 0.3s; }
 .drag { opacity: 0.45; }
 
+button { height: 2.5rem; min-height: 0; padding: 0; line-height: 1.15; }
+button small { color: inherit; font-size: 0.9em; font-weight: 700; }
+button .dead-end { color: var(--lamp); }
+kbd { border-color: currentColor; background: none; color: inherit; opacity: 0.7; }
+
 @container (width < 13.5rem) {
-  .parts { display: none; }
+  .parts, kbd { display: none; }
 }
 
 @container (width < 7rem) {
   .reading { flex-direction: column; }
+}
+
+@container (width < 10rem) {
+  button { flex-direction: column; gap: 0; font-size: 0.75rem; }
 }

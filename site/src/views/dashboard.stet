@@ -36,5 +36,31 @@ view Gauge(game: Game, at: Position) {
       <div class="load" style.width="{F64(load * 100) / F64(limit)}%"></div>
       <div class="drag" style.width="{F64(drag * 100) / F64(limit)}%"></div>
     </div>
+    <KnockButton game={game} at={at}/>
   </li>
+}
+
+view KnockButton(game: Game, at: Position) {
+  word = game.line.spans[at].word
+  offer = game.offer(at)
+
+  <button
+    class.primary={offer is :shed(_, _)}
+    disabled={not offer.is_allowed()}
+    on.click={session.knock(at)}
+  >
+    match offer {
+      :shed(_, points) => {
+        <span>"Knock off"</span>
+        <small>"+{points.with_commas()}"</small>
+      }
+      :crew => <span>"Call crew"</span>
+      :no_visits_left => <span>"No crew"</span>
+      :nothing_to_do => <span>
+        if game.line.spans[at].is_bare() { "No ice" } else { "Iced up" }
+      </span>
+    }
+    if not word.can_fill() { <small class="dead-end">"dead end"</small> }
+    if session.aim == at and offer.is_allowed() { <kbd aria-hidden="true">"↑"</kbd> }
+  </button>
 }

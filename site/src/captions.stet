@@ -1,0 +1,67 @@
+// The sentence under the picture, which says what the last move did.
+import ./rules/game { Game, Knock, pieces_per_night }
+import ./rules/line { Line, Position }
+import ./rules/pieces { Piece }
+import ./rules/word { Word }
+
+pub fn opening(has_touch_screen: Bool) -> Text {
+  if has_touch_screen {
+    return "Tap a word to steer the piece there. Tap again to drop it."
+  }
+
+  "Steer with the mouse or ← →. Drop with a click or ↓."
+}
+
+pub fn landing(before: Line, at: Position, piece: Piece) -> Text {
+  base = before.spans[at].word
+  grown = base.plus(piece) else return misfit(before, base, piece)
+  made = "{sum(base, piece)} = {grown.spelling}."
+  if grown.is_full() {
+    return "{made} Knock it off, or fill a neighbor first for more."
+  }
+
+  if grown.can_fill() { made } else { "{made} That’s a dead end: it can’t reach three layers." }
+}
+
+fn sum(base: Word, piece: Piece) -> Text {
+  match piece.side {
+    :prefix => "{piece.letters} + {base.spelling}"
+    :suffix => "{base.spelling} + {piece.letters}"
+  }
+}
+
+fn misfit(before: Line, base: Word, piece: Piece) -> Text {
+  reason = if base.is_full() {
+    "{base.spelling} is full"
+  } else {
+    "{sum(base, piece)} isn’t listed"
+  }
+
+  better = before.spans.first_where(span => span.word.is_helped_by(piece))
+    else before.spans.first_where(span => span.word.takes(piece))
+    else panic("a falling piece fits some word")
+  "{reason}, so the piece froze to the wire. It would have fit {better.word.spelling}."
+}
+
+pub fn knock(before: Line, at: Position, done: Knock) -> Text {
+  word = before.spans[at].word
+  match done {
+    :shed([_], _) => "{peeling(word)}."
+    :shed(row, _) => "{row.size} in a row! That’s {row.size} times the points, and {(row.size - 1).with_noun("more crew visit", "more crew visits")}."
+    :crew => "The crew took down {word.spelling}."
+    :no_visits_left => "{word.spelling} needs three layers, since you have no crew visits left."
+    :nothing_to_do => "There’s no ice on {word.spelling} yet."
+  }
+}
+
+pub fn peeling(word: Word) -> Text { word.peelings().map(it => it.spelling).join(" → ") }
+
+// If the game goes on with nothing falling, this says why.
+pub fn lull(night: Game) -> Text? {
+  if night.falling is not none or night.ending() is not none { return none }
+  if night.landed == pieces_per_night {
+    return "The rain has stopped. Knock off what’s ready to end the night."
+  }
+
+  "No word can take another piece. Clear a span to go on."
+}

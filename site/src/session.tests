@@ -1,0 +1,57 @@
+import test_tabs { css, wait }
+import ./player { EchoRoots, begin, caption, drop_on, figures, knock_button, span_x, words }
+
+with test_tabs, Roots = EchoRoots {}
+
+test "a row of full words pays what its button promised" {
+  tab = begin("Drizzle")
+  for at in [0, 0, 0, 1, 1, 1, 2] { drop_on(tab, at) }
+  expect tab.texts(css(".gauge button span"))
+    == ["Knock off", "Knock off", "Call crew", "No ice", "No ice"]
+  expect tab.texts(css(".gauge button small")) == ["+1,700", "+1,700"]
+  tab.double_click(knock_button(1))
+  expect words(tab) == "SET MIX REMAKE PAINT RUN"
+  expect figures(tab) == ["1,830", "7:10 pm", "4"]
+  expect caption(tab) == "2 in a row! That’s 2 times the points, and 1 more crew visit."
+}
+
+test "a double click on a full word knocks it off, and drops nothing on the next" {
+  tab = begin("Drizzle")
+  for _ in 0..3 { drop_on(tab, 0) }
+  tab.point_at(css("canvas"), span_x(0), 400)
+  tab.double_click(css("canvas"))
+  expect words(tab) == "SET TRY MAKE PAINT RUN" and figures(tab) == ["460", "6:30 pm", "3"]
+  expect caption(tab) == "REREREDO → REREDO → REDO → DO."
+}
+
+test "the crew comes once for each small word, until the visits run out" {
+  tab = begin("Ice storm")
+  for at in 0..3 {
+    drop_on(tab, at)
+    tab.press("up")
+    tab.press("up")
+  }
+
+  expect words(tab) == "SET MIX REMAKE PAINT RUN" and figures(tab) == ["30", "6:30 pm", "0"]
+  expect caption(tab) == "REMAKE needs three layers, since you have no crew visits left."
+  expect tab.is_disabled(knock_button(2))
+}
+
+test "a knock doesn't send the falling piece back up" {
+  tab = begin("Ice storm")
+  drop_on(tab, 0)
+  wait(5s)
+  tab.press("up")
+  wait(2s)
+  expect words(tab) == "RESET TRY MAKE PAINT RUN"
+}
+
+test "the rain waits while no word has room" {
+  tab = begin("Drizzle")
+  for i in 0..15 { drop_on(tab, i % 5) }
+  drop_on(tab, 0)
+  expect caption(tab) == "No word can take another piece. Clear a span to go on."
+  expect figures(tab) == ["300", "8:30 pm", "3"]
+  tab.press("up")
+  expect player.picture(tab) == "RE- is falling toward SET"
+}
