@@ -51,3 +51,7 @@ canvas { display: block; width: 100%; height: 100%; touch-action: none; }
   line-height: 1.15;
   text-align: center;
 }
+
+dialog h2 { outline: none; font-size: 1.9rem; }
+dialog.roomy { width: 44rem; max-width: calc(100vw - 1rem); }
+dl.shortcuts { columns: 2; column-gap: 2.5rem; }

@@ -5,6 +5,7 @@ import ./paint/picture
 import ./roots { Roots, ShuffledRoots }
 import ./session
 import ./views/dashboard
+import ./views/sheets
 import ./views/welcome
 
 with Roots = ShuffledRoots {}
@@ -39,6 +40,7 @@ view Page() {
       ></canvas>
       <header>
         if session.game is some(game) { <dashboard.Figures game={game}/> }
+        <sheets.Toolbar/>
       </header>
       if session.game is none { <welcome.Title/> }
     </div>
@@ -46,5 +48,6 @@ view Page() {
       if session.game is none { "Choose tonight’s weather." } else { "{session.caption}" }
     </p>
     if session.game is some(game) { <dashboard.Gauges game={game}/> } else { <welcome.Forecast/> }
+    <sheets.OpenSheet/>
   </main>
 }

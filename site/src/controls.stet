@@ -3,13 +3,14 @@ import widgets/shortcuts { Command }
 import ./session
 import ./stage
 
-pub type Action = left | right | drop | knock
+pub type Action = left | right | drop | knock | pause
 
 pub const commands: List<Command<Action>> = [
   Command { id: Action.left, label: "Steer left", keys: "left" },
   Command { id: Action.right, label: "Steer right", keys: "right" },
   Command { id: Action.drop, label: "Drop the piece", keys: "down" },
   Command { id: Action.knock, label: "Knock off, or call the crew", keys: "up" },
+  Command { id: Action.pause, label: "Pause", keys: "escape" },
 ]
 
 var listener = shortcuts.Listener()
@@ -25,6 +26,7 @@ pub fn press_key(event: KeyEvent) {
     :right => session.aim_at(session.aim + 1)
     :drop => session.drop()
     :knock => session.knock(session.aim)
+    :pause => session.open(:pause)
   }
 }
 

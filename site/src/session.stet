@@ -9,15 +9,19 @@ import ./scene { Falling, Scene, Subject, showcase }
 // A new piece can't be dropped for this long, since the press was probably meant for the last one.
 const settling_seconds = 0.3
 
+pub type Sheet = pause | help
+
 pub var game: Game? = none
 pub var aim: Position = 2
+pub var sheet: Sheet? = none
 pub var scene = Scene()
 
 var fallen_seconds = 0.0
 var seconds_since_move = 0.0
 var last_move = ""
 
-pub live is_running = @game is some(game) and game.ending() is none
+pub live is_under_way = @game is some(game) and game.ending() is none
+pub live is_running = @is_under_way and @sheet is none
 pub live has_settled = @seconds_since_move >= settling_seconds
 pub live caption = (if @game is some(game) { captions.lull(game) } else { none }) else @last_move
 pub live subject = if @game is some(game) { subject_of(game) } else { showcase() }
@@ -28,12 +32,12 @@ fn subject_of(night: Game) -> Subject {
     line: night.line,
     limit: night.weather.limit,
     progress: night.progress(),
-    falling: if @is_running {
+    falling: if @is_under_way {
       night.falling.map(piece => Falling { piece, descent })
     } else {
       none
     },
-    aim: if @is_running { some(@aim) } else { none },
+    aim: if @is_under_way { some(@aim) } else { none },
   }
 }
 
@@ -82,4 +86,20 @@ pub fn knock(at: Position) {
   @last_move = captions.knock(before.line, at, done)
   if done.is_allowed() { @seconds_since_move = 0.0 }
   if next.falling != before.falling { @fallen_seconds = 0.0 }
+}
+
+pub fn open(wanted: Sheet) { @sheet = wanted }
+
+pub fn close_sheet() { @sheet = none }
+
+pub fn leave() {
+  @game = none
+  @sheet = none
+}
+
+task pause_when_away {
+  loop {
+    await Window.wait_for(["blur"])
+    if @is_running { @sheet = :pause }
+  }
 }

@@ -55,3 +55,24 @@ test "the rain waits while no word has room" {
   tab.press("up")
   expect player.picture(tab) == "RE- is falling toward SET"
 }
+
+test "nothing falls or moves while a dialog is open" {
+  tab = begin("Ice storm")
+  tab.click(each("Pause", "How to play"))
+  tab.press("left")
+  tab.press("down")
+  wait(8s)
+  tab.press("escape")
+  expect words(tab) == "DO TRY MAKE PAINT RUN"
+  tab.press("down")
+  expect words(tab) == "DO TRY REMAKE PAINT RUN"
+}
+
+test "a night that's given up leaves nothing behind" {
+  tab = begin("Drizzle")
+  drop_on(tab, 0)
+  tab.press("escape")
+  tab.click("Give up this night")
+  tab.click("Play Ice storm")
+  expect words(tab) == "DO TRY MAKE PAINT RUN" and figures(tab) == ["0", "6:00 pm", "2"]
+}

@@ -1,0 +1,6 @@
+.toolbar { display: flex; margin-inline-start: auto; }
+.toolbar button { padding-inline: 0.6rem; }
+
+ol { display: grid; gap: 0.5rem; margin: 0; padding-inline-start: 1.25rem; }
+li { margin: 0; }
+b { color: var(--lamp); }

@@ -1,0 +1,74 @@
+// The toolbar, and the dialogs that it opens. The game waits while any of them is open.
+import icons { Icon }
+import widgets/dialog { Dialog }
+import widgets/shortcuts
+import ../controls
+import ../session
+
+pub view Toolbar() {
+  <div class="toolbar">
+    <button class="ghost" aria-label="How to play" on.click={session.open(:help)}>
+      <Icon name={icons.circle_question_mark}/><span class="wide-only">"How to play"</span>
+    </button>
+    if session.is_under_way {
+      <button class="ghost icon" aria-label="Pause" on.click={session.open(:pause)}>
+        <Icon name={icons.pause}/>
+      </button>
+    }
+  </div>
+}
+
+pub view OpenSheet() {
+  sheet = session.sheet else return
+
+  match sheet {
+    :pause => <Pause/>
+    :help => <Help/>
+  }
+}
+
+view Pause() {
+  <Dialog aria-label="Paused" on.close={session.close_sheet()}>
+    <h2>"Paused"</h2>
+    <p>"The rain will wait for you."</p>
+    <footer>
+      <button on.click={session.leave()}>"Give up this night"</button>
+      <button class="primary" autofocus on.click={session.close_sheet()}>"Resume"</button>
+    </footer>
+  </Dialog>
+}
+
+view Help() {
+  <Dialog class="roomy" aria-label="The rules" on.close={session.close_sheet()}>
+    <h2 tabindex="-1" autofocus>"How to play"</h2>
+    <ol>
+      <li>
+        <b>"Build words. "</b>
+        "Every piece fits at least one word on the line. Each step has to be a listed word, and the "
+        "spelling adjusts itself: HAPPY + NESS is HAPPINESS. IN can become IM or IR, EN can become "
+        "EM, ABLE can become IBLE, and ION and IVE can become ATION and ATIVE."
+      </li>
+      <li>
+        <b>"Watch the weight. "</b>
+        "A piece weighs 2 kg a letter, even if it doesn’t fit and freezes to the wire. A span bears "
+        "its own load and half of each neighbor’s. It turns red when one more piece could snap it."
+      </li>
+      <li>
+        <b>"Knock off three layers. "</b>
+        "That scores 50 a letter, and clears the span. Full words that are side by side fall "
+        "together: two score double, three score triple, and each extra one earns a crew visit."
+      </li>
+      <li>
+        <b>"Call the crew for the rest. "</b>
+        "Clearing a smaller word costs a visit. Think ahead, since HELPFUL can grow into "
+        "UNHELPFULLY, but HELPING is a dead end."
+      </li>
+      <li>
+        <b>"Last until dawn. "</b>
+        "That’s 72 pieces, and they fall ever faster. Each visit that you have left is worth 250."
+      </li>
+    </ol>
+    <shortcuts.Sheet class="wide-only" commands={controls.commands}/>
+    <footer><button class="primary" on.click={session.close_sheet()}>"Got it"</button></footer>
+  </Dialog>
+}
