@@ -5,6 +5,7 @@ import ./paint/picture
 import ./roots { Roots, ShuffledRoots }
 import ./session
 import ./views/dashboard
+import ./views/report
 import ./views/sheets
 import ./views/welcome
 
@@ -49,5 +50,6 @@ view Page() {
     </p>
     if session.game is some(game) { <dashboard.Gauges game={game}/> } else { <welcome.Forecast/> }
     <sheets.OpenSheet/>
+    if session.shows_report and session.game is some(game) { <report.Report game={game}/> }
   </main>
 }

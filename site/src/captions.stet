@@ -1,5 +1,5 @@
 // The sentence under the picture, which says what the last move did.
-import ./rules/game { Game, Knock, pieces_per_night }
+import ./rules/game { Ending, Game, Knock, pieces_per_night, points_per_spare_visit }
 import ./rules/line { Line, Position }
 import ./rules/pieces { Piece }
 import ./rules/word { Word }
@@ -56,12 +56,29 @@ pub fn knock(before: Line, at: Position, done: Knock) -> Text {
 
 pub fn peeling(word: Word) -> Text { word.peelings().map(it => it.spelling).join(" → ") }
 
-// If the game goes on with nothing falling, this says why.
+// If nothing is falling, this says why.
 pub fn lull(night: Game) -> Text? {
-  if night.falling is not none or night.ending() is not none { return none }
+  if night.ending() is some(how) { return ending(night, how) }
+  if night.falling is not none { return none }
   if night.landed == pieces_per_night {
     return "The rain has stopped. Knock off what’s ready to end the night."
   }
 
   "No word can take another piece. Clear a span to go on."
+}
+
+pub fn ending(night: Game, how: Ending) -> Text {
+  match how {
+    :dawn => {
+      bonus = night.crew_visits * points_per_spare_visit
+      visits = night.crew_visits.with_noun("spare crew visit", "spare crew visits")
+      "It’s dawn, and the thaw has come. You earn {bonus.with_commas()} for {visits}."
+    }
+    :snapped(at) => {
+      span = "the span that held {night.line.spans[at].word.spelling}"
+      (strain, limit) = (night.line.strain(at), night.weather.limit)
+      "At {night.clock()} {span} gave way under {strain} kg. It could bear {limit}."
+    }
+    :frozen => "At {night.clock()} no word could take a piece, and there was no crew left to call."
+  }
 }

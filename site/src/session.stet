@@ -1,5 +1,6 @@
 // The game that's being played, and what the player can do to it.
 import ./captions
+import ./records
 import ./roots { Roots }
 import ./rules/game { Game }
 import ./rules/line { Position, span_count }
@@ -9,11 +10,15 @@ import ./scene { Falling, Scene, Subject, showcase }
 // A new piece can't be dropped for this long, since the press was probably meant for the last one.
 const settling_seconds = 0.3
 
+// The report waits this long, so that the ending can be seen.
+const report_delay_seconds = 2.5
+
 pub type Sheet = pause | help
 
 pub var game: Game? = none
 pub var aim: Position = 2
 pub var sheet: Sheet? = none
+pub var score_to_beat = 0
 pub var scene = Scene()
 
 var fallen_seconds = 0.0
@@ -22,6 +27,10 @@ var last_move = ""
 
 pub live is_under_way = @game is some(game) and game.ending() is none
 pub live is_running = @is_under_way and @sheet is none
+
+pub live shows_report =
+  not @is_under_way and @sheet is none and @seconds_since_move >= report_delay_seconds
+
 pub live has_settled = @seconds_since_move >= settling_seconds
 pub live caption = (if @game is some(game) { captions.lull(game) } else { none }) else @last_move
 pub live subject = if @game is some(game) { subject_of(game) } else { showcase() }
@@ -43,6 +52,7 @@ fn subject_of(night: Game) -> Subject {
 
 pub fn start(weather: Weather) {
   @game = Game(weather, Roots.deck(Random.below(1 << 40)), Random.below(1 << 40))
+  @score_to_beat = records.best_score(weather)
   @aim = 2
   @last_move = captions.opening(Window.matches_media("(pointer: coarse)"))
   @seconds_since_move = 0.0
@@ -72,6 +82,7 @@ fn land() {
   var next = before
   landing = next.land(@aim) else return
   @game = next
+  records.note_score(next.weather, next.score())
   @last_move = captions.landing(before.line, @aim, landing.piece)
   @seconds_since_move = 0.0
   @fallen_seconds = 0.0
@@ -83,6 +94,7 @@ pub fn knock(at: Position) {
   var next = before
   done = next.knock(at)
   @game = next
+  records.note_score(next.weather, next.score())
   @last_move = captions.knock(before.line, at, done)
   if done.is_allowed() { @seconds_since_move = 0.0 }
   if next.falling != before.falling { @fallen_seconds = 0.0 }

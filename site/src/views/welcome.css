@@ -46,3 +46,4 @@ button {
 
 button strong { font-size: clamp(0.95rem, 2vw, 1.2rem); }
 button small { color: inherit; font-weight: 400; }
+button .best { font-weight: 700; }

@@ -1,4 +1,5 @@
 // The first screen.
+import ../records
 import ../rules/weather { Weather }
 import ../session
 
@@ -22,6 +23,7 @@ table blurb(weather: Weather) -> Str {
 pub view Forecast() {
   <div class="forecast" role="group" aria-label="Choose tonight’s weather">
     for weather in Weather.all {
+      best = records.best_score(weather)
       is_first = weather == :drizzle
       <button
         class.primary={is_first}
@@ -31,6 +33,7 @@ pub view Forecast() {
       >
         <strong><span class="wide-only">"Play "</span>{weather.title}</strong>
         <small>{blurb(weather)}</small>
+        if best > 0 { <small class="best">"Best: {best.with_commas()}"</small> }
       </button>
     }
   </div>

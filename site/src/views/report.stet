@@ -1,0 +1,50 @@
+// How the night went.
+import widgets/dialog { AlertDialog }
+import ../captions
+import ../rules/game { Ending, Game }
+import ../rules/word { Word }
+import ../session
+import ../tiles
+
+table headline(ending: Ending) -> Str {
+  :dawn       => "The lights stayed on"
+  :snapped(_) => "The wire snapped"
+  :frozen     => "The line froze solid"
+}
+
+pub view Report(game: Game) {
+  ending = game.ending() else return
+
+  <AlertDialog class="roomy" aria-label="The night’s report" on.close={session.leave()}>
+    <h2 tabindex="-1" autofocus>{headline(ending)}</h2>
+    <p>{captions.ending(game, ending)}</p>
+    <p class="total">
+      <strong>{game.score().with_commas()}</strong>
+      if game.score() > session.score_to_beat {
+        " is your new best in {game.weather.title}."
+      } else {
+        " points. Your best in {game.weather.title} is {session.score_to_beat.with_commas()}."
+      }
+    </p>
+    if game.shed.is_empty() {
+      <p class="muted">"No word was knocked off. Try building one up to three layers."</p>
+    } else {
+      <h3>"{game.shed.size.with_noun("word", "words")} knocked off"</h3>
+      <ul class="shed">
+        for i, word in game.shed key i {
+          <li title={captions.peeling(word)}><Tiles word={word}/></li>
+        }
+      </ul>
+    }
+    <footer>
+      <button on.click={session.leave()}>"Change the weather"</button>
+      <button class="primary" on.click={session.start(game.weather)}>"Play again"</button>
+    </footer>
+  </AlertDialog>
+}
+
+view Tiles(word: Word) {
+  for i, tile in tiles.of(word) key i {
+    <span class="tile tile-{tile.kind.name}">{tile.letters}</span>
+  }
+}
