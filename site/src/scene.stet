@@ -44,11 +44,17 @@ fn Spring.follow(edit self, target: F64, seconds: F64) {
   @value += @speed * step
 }
 
+pub type EffectKind = landed(points: Int) | shed(word: Word, points: Int) | crew(word: Word)
+pub data Effect { at: Position, kind: EffectKind, age: F64 = 0.0 }
+
+const effect_seconds = 2.2
+
 // `aim` glides from span to span.
 pub type Scene {
   pub readonly time: F64 = 0.0,
   pub readonly aim: F64 = 2.0,
   pub readonly progress: F64 = 0.0,
+  pub readonly effects: List<Effect> = [],
   sags: List<Spring>,
 }
 
@@ -59,6 +65,22 @@ pub fn Scene.advance(edit self, subject: Subject, seconds: F64) {
   @progress = approach(@progress, subject.progress, seconds * 2.0)
   if subject.aim is some(at) { @aim = approach(@aim, F64(at), seconds * 18.0) }
   for at in positions() { @sags[at].follow(subject.stress(at), seconds) }
+  for edit effect in @effects { effect.age += seconds }
+  @effects.retain(effect => effect.age < effect_seconds)
+}
+
+pub fn Scene.show(edit self, at: Position, kind: EffectKind) { @effects.push(Effect { at, kind }) }
+
+// A new root grows from 0 to 1, once the old word is out of its way.
+pub fn Scene.word_size(self, at: Position) -> F64 {
+  latest = @effects.last_where(effect => effect.at == at) else return 1.0
+  delay = match latest.kind {
+    :landed(_) => return 1.0
+    :shed(_, _) => 0.15
+    :crew(_) => 0.7
+  }
+
+  ((latest.age - delay) / 0.2).clamp(0, 1)
 }
 
 fn approach(from: F64, to: F64, pull: F64) -> F64 { to + (from - to) * (-pull).exp() }

@@ -2,8 +2,8 @@
 import ./captions
 import ./records
 import ./roots { Roots }
-import ./rules/game { Game }
-import ./rules/line { Position, span_count }
+import ./rules/game { Game, Knock, points_for }
+import ./rules/line { Line, Position, span_count }
 import ./rules/weather { Weather }
 import ./scene { Falling, Scene, Subject, showcase }
 
@@ -83,6 +83,7 @@ fn land() {
   landing = next.land(@aim) else return
   @game = next
   records.note_score(next.weather, next.score())
+  @scene.show(@aim, :landed(landing.points))
   @last_move = captions.landing(before.line, @aim, landing.piece)
   @seconds_since_move = 0.0
   @fallen_seconds = 0.0
@@ -95,9 +96,23 @@ pub fn knock(at: Position) {
   done = next.knock(at)
   @game = next
   records.note_score(next.weather, next.score())
+  show_knock(before.line, at, done)
   @last_move = captions.knock(before.line, at, done)
   if done.is_allowed() { @seconds_since_move = 0.0 }
   if next.falling != before.falling { @fallen_seconds = 0.0 }
+}
+
+fn show_knock(before: Line, at: Position, done: Knock) {
+  match done {
+    :shed(row, _) => {
+      for other in row {
+        word = before.spans[other].word
+        @scene.show(other, :shed(word, points_for(word, row.size)))
+      }
+    }
+    :crew => @scene.show(at, :crew(before.spans[at].word))
+    :no_visits_left | :nothing_to_do => {}
+  }
 }
 
 pub fn open(wanted: Sheet) { @sheet = wanted }

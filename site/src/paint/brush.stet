@@ -12,6 +12,12 @@ pub fn noise(index: Int, salt: Int) -> F64 {
 
 pub fn mix(from: F64, to: F64, share: F64) -> F64 { from + (to - from) * share }
 
+// Eases from 0 to 1 as `time` goes from `start` to `end`.
+pub fn phase(time: F64, start: F64, end: F64) -> F64 {
+  share = ((time - start) / (end - start)).clamp(0, 1)
+  share * share * (3.0 - 2.0 * share)
+}
+
 // How many things it takes to cover a width, at this spacing.
 pub fn count_across(width: F64, spacing: F64) -> Int {
   (width / spacing).to_int_clamped(0, 1000) + 2

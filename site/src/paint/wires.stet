@@ -67,6 +67,7 @@ fn paint_hanging_word(pen: Pen, on: Stage, scene: Scene, at: Position, span: Spa
   pen.save()
   pen.translate(hook.x, hook.y)
   pen.rotate(0.016 * (scene.time * 1.3 + F64(at) * 1.7).sin())
+  pen.scale(scene.word_size(at), scene.word_size(at))
   if span.word.is_full() {
     lettering.paint_halo(pen, span.word, on.span_width(), scene.time)
   }

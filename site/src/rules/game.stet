@@ -122,8 +122,12 @@ pub fn Game.offer(self, at: Position) -> Knock {
   }
 
   row = @line.full_row(at)
-  letters = row.sum(other => @line.spans[other].word.spelling.size)
-  :shed(row, letters * points_per_letter * row.size)
+  :shed(row, row.sum(other => points_for(@line.spans[other].word, row.size)))
+}
+
+// What a full word scores when it falls in a row of this size.
+pub fn points_for(full: Word, row_size: Int) -> Int {
+  full.spelling.size * points_per_letter * row_size
 }
 
 // Takes down a span's word and its loose ice, and hangs a new root there.

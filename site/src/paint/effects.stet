@@ -1,0 +1,90 @@
+// What each move sets off. An effect's look depends only on its age.
+import browser
+import math { tau }
+import ../rules/word { Word }
+import ../scene { Scene }
+import ../stage { Point, Stage, cloud_y, road_y, wire_y }
+import ./brush { Pen, glow, mix, noise, phase, spike }
+import ./lettering
+import ./truck
+
+// A word that's knocked off loses a layer this often, in seconds.
+const peel_interval = 0.4
+
+pub fn paint(pen: Pen, on: Stage, scene: Scene) {
+  for effect in scene.effects {
+    (hook, age) = (scene.word_point(on, effect.at), effect.age)
+    match effect.kind {
+      :landed(points) => {
+        paint_streak(pen, hook, age)
+        paint_shards(pen, hook, age, if points > 0 { "#e4fcff" } else { "#8d9ab3" })
+        paint_note(pen, hook.x, if points > 0 { "+{points}" } else { "No fit" }, 22, age)
+      }
+      :shed(word, points) => {
+        paint_peeling(pen, on, hook, word, age)
+        paint_note(
+          pen,
+          hook.x,
+          "+{points.with_commas()}",
+          min(44.0, on.span_width() / 3.6),
+          age / 2.0,
+        )
+      }
+      :crew(word) => truck.paint(pen, on, hook, word, age)
+    }
+  }
+}
+
+fn paint_streak(pen: Pen, hook: Point, age: F64) {
+  pen.fill_style = "rgb(220 245 255 / {(0.4 * (1.0 - phase(age, 0, 0.3))).to_fixed(3)})"
+  spike(pen, hook.x, hook.y - 24.0, 44, cloud_y - hook.y)
+}
+
+pub fn paint_shards(pen: Pen, from: Point, age: F64, color: Str) {
+  if not (0.0 < age < 0.8) { return }
+  pen.fill_style = color
+  for shard in 0..22 {
+    (angle, speed) = (noise(shard, 30) * tau, mix(60, 260, noise(shard, 31)))
+    size = mix(5, 12, noise(shard, 32)) * (1.0 - age / 0.8)
+    pen.save()
+    pen.translate(
+      from.x + angle.cos() * speed * age,
+      from.y + (angle.sin() * speed + 320.0 * age) * age,
+    )
+    pen.rotate(angle + age * 9.0)
+    spike(pen, 0, 0, size, size * 1.8)
+    pen.restore()
+  }
+}
+
+// It rises from the wire, and has faded by an `age` of 1.
+fn paint_note(pen: Pen, x: F64, text: Str, size: F64, age: F64) {
+  pen.fill_style = "rgb(255 222 150 / {(1.0 - phase(age, 0.55, 1)).to_fixed(3)})"
+  pen.font = "800 {size.to_fixed(1)}px system-ui, sans-serif"
+  pen.text_align = :center
+  pen.fill_text(text, x, wire_y - 10.0 - 44.0 * age)
+}
+
+// As the word falls, it's peeled back to its root.
+fn paint_peeling(pen: Pen, on: Stage, hook: Point, word: Word, age: F64) {
+  stages = word.peelings()
+  for peel in 0..stages.size {
+    moment = F64(peel) * peel_interval
+    paint_shards(pen, fallen(hook, moment).moved(0, 20), age - moment, "#cdeeff")
+  }
+
+  point = fallen(hook, age)
+  shown = stages[(age / peel_interval).floor().to_int_clamped(0, stages.size - 1)]
+  glow(pen, hook.x, hook.y, 190, "200 240 255", 0.6 * (1.0 - phase(age, 0, 0.5)))
+  pen.save()
+  pen.global_alpha = 1.0 - phase(age, 1.6, 2)
+  pen.translate(point.x, point.y)
+  pen.rotate(0.09 * (age * 5.0).sin())
+  lettering.paint_word(pen, shown, on.span_width())
+  pen.restore()
+}
+
+// It drops fast at first, to make room for the next root, and then drifts so that it can be read.
+fn fallen(hook: Point, age: F64) -> Point {
+  hook.moved(0, (road_y - 70.0 - hook.y) * (age / 2.0).sqrt())
+}
