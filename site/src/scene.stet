@@ -1,5 +1,6 @@
 // What the picture is of, and the parts of it that move smoothly toward that.
 import ./rules/families
+import ./rules/game { Ending }
 import ./rules/line { Line, Position, Span, positions, span_count }
 import ./rules/pieces { Piece }
 import ./rules/word { Word }
@@ -14,6 +15,7 @@ pub data Subject {
   progress: F64 = 0.0,
   falling: Falling? = none,
   aim: Position? = none,
+  ending: Ending? = none,
 }
 
 // A span's strain, as a share of what it can bear.
@@ -49,19 +51,22 @@ pub data Effect { at: Position, kind: EffectKind, age: F64 = 0.0 }
 
 const effect_seconds = 2.2
 
-// `aim` glides from span to span.
+// `time` drives the rain, the clouds and the wind, and stands still for someone who has asked for
+// less motion. `aim` glides from span to span.
 pub type Scene {
   pub readonly time: F64 = 0.0,
   pub readonly aim: F64 = 2.0,
   pub readonly progress: F64 = 0.0,
+  pub readonly seconds_since_ending: F64 = 0.0,
   pub readonly effects: List<Effect> = [],
   sags: List<Spring>,
 }
 
 pub fn Scene.new() -> Scene { Scene { sags: List.filled(span_count, Spring {}) } }
 
-pub fn Scene.advance(edit self, subject: Subject, seconds: F64) {
-  @time += seconds
+pub fn Scene.advance(edit self, subject: Subject, seconds: F64, is_calm: Bool = false) {
+  if not is_calm { @time += seconds }
+  @seconds_since_ending = if subject.ending is none { 0.0 } else { @seconds_since_ending + seconds }
   @progress = approach(@progress, subject.progress, seconds * 2.0)
   if subject.aim is some(at) { @aim = approach(@aim, F64(at), seconds * 18.0) }
   for at in positions() { @sags[at].follow(subject.stress(at), seconds) }

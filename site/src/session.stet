@@ -47,6 +47,7 @@ fn subject_of(night: Game) -> Subject {
       none
     },
     aim: if @is_under_way { some(@aim) } else { none },
+    ending: night.ending(),
   }
 }
 
@@ -66,7 +67,11 @@ pub fn advance(seconds: F64) {
     if @fallen_seconds >= game.fall_seconds() { land() }
   }
 
-  @scene.advance(@subject, seconds)
+  @scene.advance(
+    @subject,
+    seconds,
+    is_calm: Window.matches_media("(prefers-reduced-motion: reduce)"),
+  )
 }
 
 pub fn aim_at(at: Int) {

@@ -2,7 +2,7 @@
 import browser
 import ../scene { Scene, Subject }
 import ../stage { Stage }
-import ./brush { Pen }
+import ./brush { Pen, phase }
 import ./effects
 import ./falling
 import ./sky
@@ -12,8 +12,11 @@ import ./wires
 pub fn paint(pen: Pen, scene: Scene, subject: Subject) {
   on = fit(pen) else return
   sky.paint(pen, on, scene.progress)
-  town.paint(pen, on, 1)
-  sky.paint_rain(pen, on, scene.time, 1)
+  has_failed = subject.ending is some(ending) and ending != :dawn
+  blackout = if has_failed { phase(scene.seconds_since_ending, 0.2, 1) } else { 0.0 }
+  town.paint(pen, on, 1.0 - blackout)
+  if has_failed { dim(pen, on, blackout * 0.5) }
+  sky.paint_rain(pen, on, scene.time, 1.0 - phase(scene.progress, 0.96, 1))
   if subject.aim is not none { falling.paint_beam(pen, on, scene) }
   wires.paint(pen, on, scene, subject)
   effects.paint(pen, on, scene)
@@ -21,6 +24,11 @@ pub fn paint(pen: Pen, scene: Scene, subject: Subject) {
   if subject.falling is some(piece) and subject.aim is some(aim) {
     falling.paint_piece(pen, on, scene, piece, aim)
   }
+}
+
+fn dim(pen: Pen, on: Stage, darkness: F64) {
+  pen.fill_style = "rgb(4 7 20 / {darkness.to_fixed(3)})"
+  pen.fill_rect(0, 0, on.width, stage.height)
 }
 
 // Gives the canvas a pixel for each of the screen's, and scales the pen to the stage's units.

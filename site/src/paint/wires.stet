@@ -4,7 +4,8 @@ import ../rules/line { Position, Span, positions, span_count }
 import ../scene { Scene, Subject }
 import ../stage { Point, Stage, road_y }
 import ../tiles { Tile }
-import ./brush { Pen, mix, noise, rounded_box, spike, stroke_through }
+import ./brush { Pen, glow, mix, noise, phase, rounded_box, spike, stroke_through }
+import ./effects
 import ./lettering
 
 const segments = 20
@@ -15,6 +16,11 @@ pub fn paint(pen: Pen, on: Stage, scene: Scene, subject: Subject) {
   paint_lead(pen, scene.pole_top(on, span_count), on.width)
   for at in positions() {
     span = subject.line.spans[at]
+    if subject.ending == :snapped(at) {
+      paint_break(pen, on, scene, at, span)
+      continue
+    }
+
     wire = List.filled_by(segments + 1, i => scene.wire_point(on, at, F64(i) / F64(segments)))
     paint_hanging_word(pen, on, scene, at, span)
     paint_wire(pen, wire, span.load(), subject.line.is_at_risk(at, subject.limit), scene.time)
@@ -89,4 +95,33 @@ fn paint_loose_ice(pen: Pen, on: Stage, scene: Scene, at: Position, span: Span) 
     lettering.paint_tile(pen, placed)
     pen.restore()
   }
+}
+
+// The word crashes to the road, and the two halves of the wire swing down, spitting sparks.
+fn paint_break(pen: Pen, on: Stage, scene: Scene, at: Position, span: Span) {
+  age = scene.seconds_since_ending
+  hook = scene.word_point(on, at)
+  glow(pen, hook.x, hook.y, 420, "190 230 255", 0.9 * (1.0 - phase(age, 0, 0.7)))
+  for side, direction in [1.0, -1.0] {
+    half = dangling_half(scene.pole_top(on, at + side), direction, on.span_width(), age)
+    paint_wire(pen, half, 0, false, 0)
+    glow(pen, half[segments].x, half[segments].y, 40, "255 220 130", 0.7)
+    effects.paint_shards(pen, half[segments], min(age, 2.7).floor_mod(0.9), "#ffe08a")
+  }
+
+  drop = min(age * age * 2.0, 1.0)
+  pen.save()
+  pen.translate(hook.x, mix(hook.y, road_y - 44.0, drop))
+  pen.rotate(drop * 0.16)
+  lettering.paint_word(pen, span.word, on.span_width())
+  pen.restore()
+}
+
+fn dangling_half(top: Point, direction: F64, span_width: F64, age: F64) -> List<Point> {
+  length = min(span_width * 0.55, 260.0)
+  swing = 0.2 + 0.8 * (-age * 1.6).exp() * (age * 4.0).cos()
+  List.filled_by(segments + 1, i => {
+    along = F64(i) / F64(segments)
+    top.moved(direction * swing.sin() * length * along.pow(0.6), swing.cos() * length * along)
+  })
 }

@@ -1,0 +1,64 @@
+import test_tabs { BrowserTab, TestColor, css, wait }
+import ../player { EchoRoots, begin, drop_on, span_x, steer }
+import ../roots { Roots }
+
+with test_tabs, Roots = EchoRoots {}
+
+// The first row, going down the picture at `x`, whose color passes the test.
+fn find_y(tab: BrowserTab, x: F64, from: Int, to: Int, is_wanted: fn(TestColor) -> Bool) -> Int? {
+  for y in from..to by 3 {
+    if is_wanted(tab.color_at(css("canvas"), x, F64(y))) { return y }
+  }
+
+  none
+}
+
+fn is_amber(color: TestColor) -> Bool { color.r > 225 and color.g > 165 and color.b < 175 }
+fn is_ice_blue(color: TestColor) -> Bool { color.g > 215 and color.b > 235 and color.r < color.g }
+fn is_red(color: TestColor) -> Bool { color.r > color.b + 15 and color.r > color.g + 45 }
+
+fn root_y(tab: BrowserTab, at: Int) -> Int {
+  find_y(tab, span_x(at) + 15.0, 330, 460, is_amber) else panic("there's no root there")
+}
+
+test "a load pulls its neighbor down, and no other span" {
+  tab = begin("Ice storm")
+  for _ in 0..6 { drop_on(tab, 0) }
+  wait(5s)
+  expect root_y(tab, 1) > root_y(tab, 2) + 20
+  expect (root_y(tab, 2) - root_y(tab, 4)).abs() <= 3
+}
+
+test "the piece is drawn over the span that it's steered to, and comes down" {
+  tab = begin("Ice storm")
+  steer(tab, 3)
+  wait(500ms)
+  expect find_y(tab, span_x(2), 90, 270, is_ice_blue) is none
+  earlier = find_y(tab, span_x(3), 90, 270, is_ice_blue) else panic("there's no piece")
+  wait(2s)
+  later = find_y(tab, span_x(3), 90, 270, is_ice_blue) else panic("there's no piece")
+  expect later > earlier + 40
+}
+
+test "a span turns red when one more piece could snap it" {
+  tab = begin("Ice storm")
+  for _ in 0..6 { drop_on(tab, 0) }
+  expect tab.count(css(".at-risk")) == 0 and find_y(tab, 60, 310, 400, is_red) is none
+  drop_on(tab, 0)
+  expect tab.count(css(".at-risk")) == 1 and find_y(tab, 60, 310, 400, is_red) is not none
+}
+
+fn is_town_lit(tab: BrowserTab) -> Bool {
+  List.filled_by(30, i => tab.color_at(css("canvas"), F64(60 + i * 4), 600)).any(it => it.r > 120)
+}
+
+test "the town goes dark when the wire snaps, and is lit again for the next night" {
+  tab = begin("Ice storm")
+  expect is_town_lit(tab)
+  for _ in 0..9 { drop_on(tab, 4) }
+  wait(3s)
+  expect not is_town_lit(tab)
+  tab.click("Play again")
+  wait(1s)
+  expect is_town_lit(tab)
+}
