@@ -5,6 +5,7 @@ import ./paint/picture
 import ./roots { Roots, ShuffledRoots }
 import ./session
 import ./views/dashboard
+import ./views/hint
 import ./views/report
 import ./views/sheets
 import ./views/welcome
@@ -44,6 +45,9 @@ view Page() {
         <sheets.Toolbar/>
       </header>
       if session.game is none { <welcome.Title/> }
+      if session.is_under_way and session.game is some(game) and game.weather.has_hints {
+        <hint.Hint game={game} at={session.aim}/>
+      }
     </div>
     <p class="caption" role="status">
       if session.game is none { "Choose tonight’s weather." } else { "{session.caption}" }

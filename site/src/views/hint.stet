@@ -1,0 +1,36 @@
+// In a drizzle, a label under the word says what would happen if the piece landed there.
+import ../rules/game { Game }
+import ../rules/line { Position }
+import ../stage { Stage }
+
+type Outcome = grows(Text) | dead_end(Text) | misfit | snaps
+
+// This tries the move on a copy of the game, so the hint can't disagree with the rules.
+fn outcome_of(night: Game, at: Position) -> Outcome? {
+  var trial = copy night
+  landing = try trial.land(at)
+  word = trial.line.spans[at].word
+  if trial.snapped_span() is not none { return :snaps }
+  if not landing.fits { return :misfit }
+  if word.can_fill() { :grows(word.spelling) } else { :dead_end(word.spelling) }
+}
+
+pub view Hint(game: Game, at: Position) {
+  outcome = outcome_of(game, at) else return
+  percent = Stage { width: 100.0 }.middle(at)
+
+  // The middle of the label is under the word, unless that would push it off the screen.
+  <div
+    class="track"
+    style.left="{percent}%"
+    class.first={percent < 20.0}
+    class.last={percent > 80.0}
+  >
+    match outcome {
+      :grows(form) => <p class="hint good">"✓ {form}"</p>
+      :dead_end(form) => <p class="hint doubtful">"{form}, a dead end"</p>
+      :misfit => <p class="hint">"Doesn’t fit"</p>
+      :snaps => <p class="hint bad">"Would snap the wire"</p>
+    }
+  </div>
+}
