@@ -55,3 +55,5 @@ canvas { display: block; width: 100%; height: 100%; touch-action: none; }
 dialog h2 { outline: none; font-size: 1.9rem; }
 dialog.roomy { width: 44rem; max-width: calc(100vw - 1rem); }
 dl.shortcuts { columns: 2; column-gap: 2.5rem; }
+dialog.book { width: 54rem; height: 46rem; }
+td.book-word { color: var(--lamp); font-weight: 700; }

@@ -15,7 +15,7 @@ pub fn opening(has_touch_screen: Bool) -> Text {
 pub fn landing(before: Line, at: Position, piece: Piece) -> Text {
   base = before.spans[at].word
   grown = base.plus(piece) else return misfit(before, base, piece)
-  made = "{sum(base, piece)} = {grown.spelling}."
+  made = "{piece.sum_with(base.spelling)} = {grown.spelling}."
   if grown.is_full() {
     return "{made} Knock it off, or fill a neighbor first for more."
   }
@@ -23,18 +23,11 @@ pub fn landing(before: Line, at: Position, piece: Piece) -> Text {
   if grown.can_fill() { made } else { "{made} That’s a dead end: it can’t reach three layers." }
 }
 
-fn sum(base: Word, piece: Piece) -> Text {
-  match piece.side {
-    :prefix => "{piece.letters} + {base.spelling}"
-    :suffix => "{base.spelling} + {piece.letters}"
-  }
-}
-
 fn misfit(before: Line, base: Word, piece: Piece) -> Text {
   reason = if base.is_full() {
     "{base.spelling} is full"
   } else {
-    "{sum(base, piece)} isn’t listed"
+    "{piece.sum_with(base.spelling)} isn’t listed"
   }
 
   better = before.spans.first_where(span => span.word.is_helped_by(piece))

@@ -13,7 +13,7 @@ const settling_seconds = 0.3
 // The report waits this long, so that the ending can be seen.
 const report_delay_seconds = 2.5
 
-pub type Sheet = pause | help
+pub type Sheet = pause | help | word_book
 
 pub var game: Game? = none
 pub var aim: Position = 2
@@ -88,6 +88,7 @@ fn land() {
   landing = next.land(@aim) else return
   @game = next
   records.note_score(next.weather, next.score())
+  if landing.fits { records.note_built(next.line.spans[@aim].word.spelling) }
   @scene.show(@aim, :landed(landing.points))
   @last_move = captions.landing(before.line, @aim, landing.piece)
   @seconds_since_move = 0.0

@@ -44,5 +44,13 @@ pub fn Piece.label(self) -> Text {
   }
 }
 
+// Writes out a joining, as in "UN + HAPPY" or "HAPPY + NESS".
+pub fn Piece.sum_with(self, base: Str) -> Text {
+  match @side {
+    :prefix => "{@letters} + {base}"
+    :suffix => "{base} + {@letters}"
+  }
+}
+
 expect Piece.ness.weight() == 8 and Piece.y.weight() == 2
 expect Piece.un.label() == "UN-" and Piece.ful.label() == "-FUL"

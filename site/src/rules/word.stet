@@ -69,3 +69,18 @@ pub fn Word.can_fill(self) -> Bool { @is_full() or Piece.all.any(piece => @is_he
 pub fn Word.is_helped_by(self, piece: Piece) -> Bool {
   @plus(piece) is some(grown) and grown.can_fill()
 }
+
+// One way to build each of a family's forms, with those that have fewer layers first.
+pub fn every_form(family: Family) -> List<Word> {
+  var found: List<Word> = [Word(family)], next = 0
+  while next < found.size {
+    for piece in Piece.all {
+      grown = found[next].plus(piece) else continue
+      if not found.any(it => it.spelling == grown.spelling) { found.push(grown) }
+    }
+
+    next += 1
+  }
+
+  found[1..]
+}

@@ -4,11 +4,15 @@ import widgets/dialog { Dialog }
 import widgets/shortcuts
 import ../controls
 import ../session
+import ./word_book { WordBook }
 
 pub view Toolbar() {
   <div class="toolbar">
     <button class="ghost" aria-label="How to play" on.click={session.open(:help)}>
       <Icon name={icons.circle_question_mark}/><span class="wide-only">"How to play"</span>
+    </button>
+    <button class="ghost" aria-label="Word book" on.click={session.open(:word_book)}>
+      <Icon name={icons.book_open}/><span class="wide-only">"Word book"</span>
     </button>
     if session.is_under_way {
       <button class="ghost icon" aria-label="Pause" on.click={session.open(:pause)}>
@@ -24,6 +28,7 @@ pub view OpenSheet() {
   match sheet {
     :pause => <Pause/>
     :help => <Help/>
+    :word_book => <WordBook/>
   }
 }
 

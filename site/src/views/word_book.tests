@@ -1,0 +1,22 @@
+import test_tabs { css, wait }
+import ../player { PlainRoots, begin, drop_on }
+import ../roots { Roots }
+
+test "the book lists a family, and remembers what was built" with test_tabs, Roots = PlainRoots {} {
+  tab = begin("Drizzle")
+  drop_on(tab, 2)
+  tab.reload()
+  tab.click("Word book")
+  listed = families.built_in.sum(family => family.forms.size).with_commas()
+  expect tab.texts(css(".tally")) == ["You’ve built 1 of the {listed} listed words."]
+  tab.type("Search", "faith ful")
+  wait(1s)
+  expect tab.texts(css("tbody tr")) == [
+    "FAITHFUL FAITH + FUL 1 Yes",
+    "UNFAITHFUL UN + FAITH + FUL 2 Not yet",
+    "FAITHFULNESS FAITH + FUL + NESS 2 Not yet",
+    "FAITHFULLY FAITH + FUL + LY 2 Not yet",
+    "UNFAITHFULNESS UN + FAITH + FUL + NESS 3 Not yet",
+    "UNFAITHFULLY UN + FAITH + FUL + LY 3 Not yet",
+  ]
+}
