@@ -58,3 +58,11 @@ test "a finger's first tap steers, and its second drops" {
   tab.finger_up()
   expect words(tab) == "HELPFUL LAW FAITH GRACE TRUTH"
 }
+
+test "muting outlasts a reload" {
+  tab = open_tab("/")
+  tab.click("Mute")
+  tab.reload()
+  tab.click("Unmute")
+  expect tab.is_visible("Mute")
+}

@@ -6,6 +6,7 @@ import ./rules/game { Game, Knock, points_for }
 import ./rules/line { Line, Position, span_count }
 import ./rules/weather { Weather }
 import ./scene { Falling, Scene, Subject, showcase }
+import ./sound
 
 // A new piece can't be dropped for this long, since the press was probably meant for the last one.
 const settling_seconds = 0.3
@@ -84,39 +85,54 @@ pub fn drop() {
 
 fn land() {
   before = @game else return
-  var next = before
+  var next = copy before
   landing = next.land(@aim) else return
-  @game = next
-  records.note_score(next.weather, next.score())
-  if landing.fits { records.note_built(next.line.spans[@aim].word.spelling) }
+  move_to(next)
+  if landing.fits {
+    word = next.line.spans[@aim].word
+    records.note_built(word.spelling)
+    sound.fit(word.layers.size)
+  } else {
+    sound.misfit()
+  }
+
   @scene.show(@aim, :landed(landing.points))
   @last_move = captions.landing(before.line, @aim, landing.piece)
-  @seconds_since_move = 0.0
   @fallen_seconds = 0.0
 }
 
 pub fn knock(at: Position) {
   if not @is_running { return }
   before = @game else return
-  var next = before
+  var next = copy before
   done = next.knock(at)
-  @game = next
-  records.note_score(next.weather, next.score())
+  if done.is_allowed() { move_to(next) }
   show_knock(before.line, at, done)
   @last_move = captions.knock(before.line, at, done)
-  if done.is_allowed() { @seconds_since_move = 0.0 }
   if next.falling != before.falling { @fallen_seconds = 0.0 }
+}
+
+fn move_to(next: Game) {
+  @game = next
+  @seconds_since_move = 0.0
+  records.note_score(next.weather, next.score())
+  ending = next.ending() else return
+  if ending == :dawn { sound.dawn() } else { sound.blackout() }
 }
 
 fn show_knock(before: Line, at: Position, done: Knock) {
   match done {
     :shed(row, _) => {
+      sound.shed(row.size)
       for other in row {
         word = before.spans[other].word
         @scene.show(other, :shed(word, points_for(word, row.size)))
       }
     }
-    :crew => @scene.show(at, :crew(before.spans[at].word))
+    :crew => {
+      sound.crew()
+      @scene.show(at, :crew(before.spans[at].word))
+    }
     :no_visits_left | :nothing_to_do => {}
   }
 }

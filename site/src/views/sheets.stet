@@ -4,6 +4,7 @@ import widgets/dialog { Dialog }
 import widgets/shortcuts
 import ../controls
 import ../session
+import ../sound
 import ./word_book { WordBook }
 
 pub view Toolbar() {
@@ -13,6 +14,13 @@ pub view Toolbar() {
     </button>
     <button class="ghost" aria-label="Word book" on.click={session.open(:word_book)}>
       <Icon name={icons.book_open}/><span class="wide-only">"Word book"</span>
+    </button>
+    <button
+      class="ghost icon"
+      aria-label={if sound.is_muted { "Unmute" } else { "Mute" }}
+      on.click={sound.toggle()}
+    >
+      <Icon name={if sound.is_muted { icons.volume_x } else { icons.volume_2 }}/>
     </button>
     if session.is_under_way {
       <button class="ghost icon" aria-label="Pause" on.click={session.open(:pause)}>
