@@ -4,7 +4,7 @@ import ./line { Line }
 import ./pieces { Piece }
 
 // Whenever it can, it picks a piece that brings some word closer to three layers, so that a player
-// is never forced into a dead end.
+// is never forced into a dead end. It picks the word first, so that they all grow at one rate.
 pub fn next_piece(wire: Line, edit rng: Rng) -> Piece? {
   claim if result is some(piece) { wire.takes(piece) }
   claim if result is none {
@@ -12,7 +12,8 @@ pub fn next_piece(wire: Line, edit rng: Rng) -> Piece? {
   }
 
   fitting = Piece.all.filter(piece => wire.takes(piece))
-  helpful = fitting.filter(piece => wire.spans.any(span => span.word.is_helped_by(piece)))
+  favored = rng.choice(wire.spans.filter(span => not span.word.is_full() and span.word.can_fill()))
+  helpful = fitting.filter(piece => favored is some(span) and span.word.is_helped_by(piece))
   choices = if helpful.is_empty() { fitting } else { helpful }
   if choices.is_empty() { return none }
   choices[rng.below(choices.size)]

@@ -24,3 +24,14 @@ test "with only dead ends left, whatever fits falls" {
 }
 
 test "nothing falls if nothing fits" { expect pieces_for(built("HELP", [:ing])).is_empty() }
+
+test "a word with one way to grow gets as many pieces as a word with three" {
+  full = built("HAP", [:y, :un, :ly])
+  wire = line_of([full, built("LAW", []), full, built("HELP", [:ful]), full])
+  var rng = random.new(1), for_law = 0
+  for _ in 0..200 {
+    if next_piece(wire, edit rng) == :ful { for_law += 1 }
+  }
+
+  expect 80 <= for_law <= 120
+}
