@@ -52,8 +52,14 @@ canvas { display: block; width: 100%; height: 100%; touch-action: none; }
   text-align: center;
 }
 
+dialog::backdrop { background: rgb(4 7 20 / 0.25); }
 dialog h2 { outline: none; font-size: 1.9rem; }
 dialog.roomy { width: 44rem; max-width: calc(100vw - 1rem); }
-dl.shortcuts { columns: 2; column-gap: 2.5rem; }
+dl.shortcuts { margin-top: 1rem; columns: 2; column-gap: 2.5rem; }
 dialog.book { width: 54rem; height: 46rem; }
 td.book-word { color: var(--lamp); font-weight: 700; }
+
+/* A phone on its side has little height to spare. */
+@media (height < 30rem) {
+  main { grid-template-rows: minmax(0, 1fr) 1.4rem 4.5rem; }
+}

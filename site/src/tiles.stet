@@ -49,7 +49,7 @@ pub fn lay_out(word: Word, span_width: F64) -> List<Placed> {
   row = of(word)
   widths = row.map(tile => tile.place(1).width)
   if span_width >= narrowest_row {
-    return in_row(row, min(min(span_width / 8.5, 40.0), (span_width - 22.0) / widths.sum()))
+    return in_row(row, min(min(span_width / 8.5, 54.0), (span_width - 22.0) / widths.sum()))
   }
 
   widest = widths.max() else panic("a word has a root")

@@ -17,7 +17,7 @@ pub fn paint_beam(pen: Pen, on: Stage, scene: Scene) {
 
 pub fn paint_piece(pen: Pen, on: Stage, scene: Scene, falling: Falling, aim: Position) {
   tile = Tile { letters: falling.piece.label(), kind: kind_of(falling.piece) }
-  placed = tile.place((on.span_width() / 8.0).clamp(22, 42))
+  placed = tile.place((on.span_width() / 8.0).clamp(22, 54))
   landing_y = scene.wire_point(on, aim, 0.5).y - placed.height / 2.0
   size = min(0.3 + falling.descent * 30.0, 1.0)
   pen.save()

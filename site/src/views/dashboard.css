@@ -62,3 +62,9 @@ kbd { border-color: currentColor; background: none; color: inherit; opacity: 0.7
 @container (width < 10rem) {
   button { flex-direction: column; gap: 0; font-size: 0.75rem; }
 }
+
+@media (height < 30rem) {
+  ol { padding-bottom: 0; }
+  .gauge { gap: 0.2rem; }
+  button { height: 1.9rem; }
+}

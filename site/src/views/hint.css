@@ -1,4 +1,4 @@
-.track { position: absolute; top: 76%; translate: -50%; pointer-events: none; }
+.track { position: absolute; top: 78%; translate: -50%; pointer-events: none; }
 
 @container (width < 60rem) {
   .first { translate: max(-50%, -10cqw); }

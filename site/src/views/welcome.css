@@ -7,6 +7,7 @@ hgroup {
   justify-items: center;
   gap: 2cqh;
   text-align: center;
+  pointer-events: none;
 }
 
 h1 {
@@ -47,3 +48,7 @@ button {
 button strong { font-size: clamp(0.95rem, 2vw, 1.2rem); }
 button small { color: inherit; font-weight: 400; }
 button .best { font-weight: 700; }
+
+@media (height < 30rem) {
+  .forecast { padding-block: 0.2rem; }
+}

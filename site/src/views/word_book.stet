@@ -26,7 +26,7 @@ pub view WordBook() {
   live entries = @words.map(word => entry_for(word, records.built.has(word.spelling)))
   live columns = [
     column("word", "Word", cell_class: "book-word"),
-    column("recipe", "Made of", cell_class: "wide-only"),
+    column("recipe", "Made of"),
     column("layers", "Layers", filter: true, numeric: true, searchable: false),
     column("built", "Built", filter: true, searchable: false),
   ]
@@ -42,8 +42,6 @@ pub view WordBook() {
     <p class="tally">
       "You’ve built {built_count.with_commas()} of the {@entries.size.with_commas()} listed words."
     </p>
-    <data_table.Toolbar table={@book}/>
-    <data_table.Table table={@book} label="Words" cards={false}/>
-    <data_table.Footer table={@book}/>
+    <data_table.DataTable table={@book} label="Words"/>
   </Dialog>
 }
