@@ -11,7 +11,7 @@ act
 adapt
   adapted adapting adaptable adaptive adaptation readapt
   unadapted unadaptable unadaptive adaptably adaptability adaptableness adaptedness adaptively adaptiveness adaptivity adaptational readapted readapting readaptation
-  unadaptability adaptationally
+  unadaptability
 
 agree
   agreed agreeing agreeable agreement disagree
@@ -26,7 +26,7 @@ appoint
 approve
   approved approving approval approvable disapprove reapprove
   disapproved disapproving disapproval unapproved unapproving approvingly reapproved reapproving reapproval
-  disapprovingly unapprovingly
+  disapprovingly
 
 attract
   attracted attracting attractive attraction attractable
@@ -85,7 +85,7 @@ create
 
 cure
   cured curing curable curative cureless
-  uncured incurable curably curability curableness curatively
+  uncured uncurable incurable curably curability curableness curatively
   incurably incurability incurableness
 
 deny
@@ -151,7 +151,7 @@ flex
 force
   forced forcing forceful forceless forcible enforce
   unforced forcedly forcefully forcefulness forcibly enforced enforcing enforceable enforcement
-  unforcedly enforcedly unenforced unenforceable enforceability
+  unenforced unenforceable enforceability
 
 forget
   forgetting forgetful forgettable
@@ -161,7 +161,7 @@ forget
 form
   formed forming formal formless formable formative formation inform reform
   unformed formally formality formalness formalize formlessly formlessness formability formatively formational informed informing informal informative information misinform disinform reformed reforming reformable reformative reformation
-  informally informality formalized formalizing formalizable formalization uninformed uninformative informedly informatively informativeness informational misinformed misinforming misinformation disinformed disinformation unreformed unreformable irreformable reformational
+  informally informality formalized formalizing formalizable formalization uninformed uninformative informatively informativeness informational misinformed misinforming misinformation disinformed disinformation unreformed unreformable irreformable reformational
 
 friend
   friendly friendless friended friending unfriend
@@ -296,7 +296,7 @@ resist
 respect
   respected respecting respectful respectable respective disrespect
   unrespected unrespectable respectfully respectfulness respectably respectability respectableness respectively irrespective disrespected disrespecting disrespectful disrespectable
-  disrespectfully disrespectfulness disrespectability irrespectively
+  disrespectfully disrespectfulness irrespectively
 
 tangle
   tangled tangling tangly untangle entangle
@@ -310,7 +310,7 @@ time
 
 trust
   trusted trusting trusty trustful trustless trustable distrust mistrust entrust
-  untrusted untrusting untrusty untrustful trustingly trustingness trustily trustiness trustfully trustfulness trustability distrusted distrusting distrustful mistrusted mistrusting mistrustful entrusted entrusting entrustment
+  untrusted untrusting untrusty untrustful untrustable trustingly trustingness trustily trustiness trustfully trustfulness trustability distrusted distrusting distrustful mistrusted mistrusting mistrustful entrusted entrusting entrustment
   distrustfully distrustfulness mistrustfully mistrustfulness mistrustingly
 
 truth
