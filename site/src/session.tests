@@ -76,3 +76,10 @@ test "a night that's given up leaves nothing behind" {
   tab.click("Play Ice storm")
   expect words(tab) == "DO TRY MAKE PAINT RUN" and figures(tab) == ["0", "6:00 pm", "2"]
 }
+
+test "the game pauses when the player goes to another tab" {
+  tab = begin("Ice storm")
+  tab.hide()
+  tab.show()
+  expect tab.is_visible("Resume")
+}

@@ -75,6 +75,9 @@ pub fn Game.snapped_span(self) -> Position? {
 pub type Ending = dawn | snapped(Position) | frozen
 
 pub fn Game.ending(self) -> Ending? {
+  claim (result is some(:snapped(_))) == (@snapped_span() is not none)
+  claim if result is some(:dawn) { @landed == pieces_per_night }
+
   if @snapped_span() is some(at) { return :snapped(at) }
 
   // A word that the night's last piece fills can still be knocked off.
@@ -90,6 +93,10 @@ pub data Landing { piece: Piece, fits: Bool, points: Int }
 pub fn Game.land(edit self, at: Position) -> Landing? {
   claim (result is none) == (old @falling is none or old @ending() is not none)
   claim if result is none { identical(self, old self) }
+  claim if result is some(landing) {
+    landing.fits == (old @line).spans[at].word.takes(landing.piece)
+  }
+
   claim if result is some(landing) {
     landing.piece == old @falling
       and @line.spans[at].load() == old @line.spans[at].load() + landing.piece.weight()
@@ -141,6 +148,13 @@ pub fn Game.knock(edit self, at: Position) -> Knock {
 
   claim if not was_full and result.is_allowed() {
     @crew_visits == old @crew_visits - 1 and @points == old @points
+  }
+
+  // A half-built word is never lost to a knock on another span.
+  claim every other in 0..span_count {
+    other == at
+      or (old @line).spans[other].word.is_full()
+      or @line.spans[other] == (old @line).spans[other]
   }
 
   // Knocking never adds weight anywhere.

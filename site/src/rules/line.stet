@@ -72,6 +72,8 @@ pub fn Line.takes(self, piece: Piece) -> Bool { @spans.any(span => span.word.tak
 
 // A knock brings down a full word, and the unbroken row of full words on either side of it.
 pub fn Line.full_row(self, at: Position) -> List<Position> {
+  claim every other in result { @spans[other].word.is_full() }
+
   positions()
     .filter(other => @spans[min(at, other)..max(at, other) + 1].all(span => span.word.is_full()))
 }
