@@ -1,5 +1,6 @@
 import test_tabs { css, wait }
 import ./player { EchoRoots, begin, caption, drop_on, figures, knock_button, span_x, words }
+import ./rules/families { Family }
 
 with test_tabs, Roots = EchoRoots {}
 
@@ -82,4 +83,33 @@ test "the game pauses when the player goes to another tab" {
   tab.hide()
   tab.show()
   expect tab.is_visible("Resume")
+}
+
+test "a click above a full word drops the piece on it, as loose ice" {
+  tab = begin("Drizzle")
+  for _ in 0..3 { drop_on(tab, 0) }
+  tab.pointer_down()
+  tab.pointer_up()
+  expect caption(tab).starts_with("REREREDO is full, so the piece froze to the wire.")
+  expect tab.texts(css(".strain"))[0] == "16/40 kg"
+}
+
+// Just one piece fits at a time: RE, then ING, and FUL once HELP has been hung.
+data SparseRoots {}
+
+SparseRoots is Roots {
+  fn deck(self, _seed: Int) -> List<Family> {
+    families.parse("do redo redoing\n\nice\n\nsleet\n\nhail\n\nfrost\n\nhelp helpful")
+  }
+}
+
+test "if the crew takes the only word that a piece fits, another starts from the top"
+    with Roots = SparseRoots {} {
+  tab = begin("Ice storm")
+  drop_on(tab, 0)
+  wait(5s)
+  expect player.picture(tab) == "-ING is falling toward REDO"
+  tab.press("up")
+  wait(4s)
+  expect player.picture(tab) == "-FUL is falling toward HELP"
 }

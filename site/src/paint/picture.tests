@@ -62,3 +62,27 @@ test "the town goes dark when the wire snaps, and is lit again for the next nigh
   wait(1s)
   expect is_town_lit(tab)
 }
+
+fn is_gray(color: TestColor) -> Bool {
+  125 < color.r < 175 and 8 < color.g - color.r < 16 and 28 < color.b - color.r < 44
+}
+
+test "only a piece that didn't fit is drawn on top of the wire" {
+  tab = begin("Ice storm")
+  for _ in 0..3 { drop_on(tab, 0) }
+  wait(2s)
+  expect find_y(tab, span_x(0) + 10.0, 310, 355, is_gray) is none
+  drop_on(tab, 0)
+  wait(2s)
+  expect find_y(tab, span_x(0) + 10.0, 310, 355, is_gray) is not none
+}
+
+test "a gauge's bar shows its load and its drag to scale" {
+  tab = begin("Drizzle")
+  for at in [0, 0, 1] { drop_on(tab, at) }
+  wait(1s)
+  [bar, load, drag] = tab.bounding_boxes(css(".gauge:first-child :is(.bar, .load, .drag)"))
+    else panic("a bar has two parts")
+  expect (load.width / bar.width).is_near(8.0 / 40.0, 0.005)
+  expect (drag.width / bar.width).is_near(2.0 / 40.0, 0.005)
+}

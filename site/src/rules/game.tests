@@ -99,3 +99,9 @@ test "a careful player sees the dawn" (seed: u16) {
 
   expect game.ending() == :dawn
 }
+
+test "pieces fall faster as the night goes on" {
+  dusk = Game(:rain, plain_deck(), 1)
+  expect dusk.fall_seconds() == 12.0
+  expect Game { ..dusk, landed: 36 }.fall_seconds() == 9.0
+}

@@ -41,6 +41,7 @@ test "each weather's best score outlasts a reload and a worse night" {
 test "a whole night, played to dawn" {
   set_time_limit(3m)
   tab = begin("Drizzle")
+  dusk_sky = tab.color_at(css("canvas"), 1000, 200)
   for _ in 0..24 {
     for _ in 0..3 { drop_on(tab, 0) }
     tab.press("up")
@@ -53,4 +54,5 @@ test "a whole night, played to dawn" {
   // The roots are DO, the deck's 23 letters three times, SET and MIX, which makes 77 letters. With
   // 144 more in the REs that's 11,050. The layers add 24 times 60, and three spare visits add 750.
   expect tab.texts(css(".total strong")) == ["13,240"]
+  expect tab.color_at(css("canvas"), 1000, 200).g > dusk_sky.g + 40
 }
