@@ -204,8 +204,10 @@ pub proof fn is_never_stuck(game: Game) {
   }
 
   if game.line.spans.find_where(span => span.word.is_full()) is some(at) {
+    // A full word can always be knocked off.
     prove game.ending() is not none or game.offer(at).is_allowed()
   } else if game.line.spans.find_where(span => not span.is_bare()) is some(at) {
+    // Otherwise the line would be frozen, unless the crew can come.
     prove game.ending() is not none or game.falling is not none or game.offer(at).is_allowed()
   }
 }
