@@ -1,5 +1,6 @@
 // How the night went.
 import widgets/dialog { AlertDialog }
+import widgets/tooltips { Tooltips }
 import ../captions
 import ../rules/game { Ending, Game }
 import ../rules/word { Word }
@@ -32,9 +33,10 @@ pub view Report(game: Game) {
       <h3>"{game.shed.size.with_noun("word", "words")} knocked off"</h3>
       <ul class="shed">
         for i, word in game.shed key i {
-          <li title={captions.peeling(word)}><Tiles word={word}/></li>
+          <li data-tip={captions.peeling(word)}><Tiles word={word}/></li>
         }
       </ul>
+      <Tooltips/>
     }
     <footer>
       <button on.click={session.leave()}>"Change the weather"</button>

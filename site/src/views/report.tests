@@ -50,6 +50,9 @@ test "a whole night, played to dawn" {
   wait(3s)
   expect tab.texts(css("dialog h2, dialog h3")) == ["The lights stayed on", "24 words knocked off"]
   expect tab.texts(css(".shed li"))[..3] == ["REREREDO", "RERERESET", "REREREMIX"]
+  tab.hover(css(".shed li:first-child"))
+  wait(1s)
+  expect tab.is_visible("REREREDO → REREDO → REDO → DO")
 
   // The roots are DO, the deck's 23 letters three times, SET and MIX, which makes 77 letters. With
   // 144 more in the REs that's 11,050. The layers add 24 times 60, and three spare visits add 750.
