@@ -102,9 +102,23 @@ pub fn Game.land(edit self, at: Position) -> Landing? {
       and @line.spans[at].load() == old @line.spans[at].load() + landing.piece.weight()
   }
 
+  claim if result is some(landing) {
+    @line.spans[at].has_received((old @line).spans[at], landing.piece)
+  }
+
   claim every other in 0..span_count {
     other == at or @line.spans[other] == (old @line).spans[other]
   }
+
+  // The three layers score 10, 20 and 30, and loose ice scores nothing.
+  claim if result is some(landing) {
+    landing.points == (if landing.fits { 10 * @line.spans[at].word.layers.size } else { 0 })
+      and @points == old @points + landing.points
+      and @landed == old @landed + 1
+  }
+
+  claim @weather == old @weather and @crew_visits == old @crew_visits and @shed == old @shed
+  claim @deck == old @deck and @next_root == old @next_root
 
   if @ending() is not none { return none }
   piece = try @falling

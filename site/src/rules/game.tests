@@ -17,6 +17,14 @@ test "each layer scores more than the last, and a misfit scores nothing" {
   expect game.score() == points and game.landed == 1
 }
 
+test "a landing adds to what's on the span, and keeps the rest" {
+  var game = game_with([built("HAP", [:y]), bare(), bare(), bare(), bare()], :ful)
+  _ = game.land(0)
+  game.falling = :ness
+  _ = game.land(0)
+  expect game.line.spans[0] == Span { word: built("HAP", [:y, :ness]), loose: [:ful] }
+}
+
 test "the wire holds at its limit, and snaps past it" {
   var game = game_with([full(), full(), built("HELP", [:ful, :un]), bare(), bare()], :ness)
   _ = game.land(2)

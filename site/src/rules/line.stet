@@ -17,12 +17,23 @@ pub fn Span.is_bare(self) -> Bool { @word.layers.is_empty() and @loose.is_empty(
 pub fn Span.load(self) -> Int {
   claim result
     == @word.layers.sum(layer => layer.piece.weight()) + @loose.sum(piece => piece.weight())
+  claim result >= 0 and result % 2 == 0
 
   @pieces().sum(piece => piece.weight())
 }
 
+// Whether this is `before` with the piece added: as a layer if it fits, and otherwise as loose ice.
+pub spec fn Span.has_received(self, before: Span, piece: Piece) -> Bool {
+  if before.word.takes(piece) {
+    @word.is_grown_from(before.word, piece) and @loose == before.loose
+  } else {
+    @word == before.word and @loose == before.loose + [piece]
+  }
+}
+
 // Returns whether the piece joined the word.
 pub fn Span.receive(edit self, piece: Piece) -> Bool {
+  claim @has_received(old self, piece)
   claim @load() == old @load() + piece.weight()
   claim result == old @word.takes(piece)
   claim if result { @word.family.forms.has(@word.spelling) } else { @word == old @word }
@@ -45,7 +56,16 @@ pub fn Line.drag(self, at: Position) -> Int {
   (left + right) / 2
 }
 
-pub fn Line.strain(self, at: Position) -> Int { @spans[at].load() + @drag(at) }
+pub fn Line.strain(self, at: Position) -> Int {
+  claim 2 * result == 2 * @load_at(at) + @load_at(at - 1) + @load_at(at + 1)
+
+  @spans[at].load() + @drag(at)
+}
+
+// Nothing hangs beyond the end poles.
+spec fn Line.load_at(self, at: Int) -> Int {
+  if 0 <= at < span_count { @spans[at].load() } else { 0 }
+}
 
 // Whether one more piece could be enough to take the span past the limit.
 pub fn Line.is_at_risk(self, at: Position, limit: Int) -> Bool {

@@ -30,6 +30,8 @@ pub table Piece | letters: Str | side: Side {
 
 // The weight is in kilograms, and goes by the piece as it falls, however it's spelled on a word.
 pub fn Piece.weight(self) -> Int {
+  claim result == 2 * @letters.size
+
   // Half of it drags on each neighbor, and that's never rounded away.
   claim 2 <= result <= heaviest_weight and result % 2 == 0
 

@@ -25,10 +25,19 @@ pub fn Word.new(family: Family) -> Word { Word { family, spelling: family.root, 
 
 pub fn Word.is_full(self) -> Bool { @layers.size == full_layers }
 
+// Whether this is `inner` with just one more layer, made of that piece.
+pub spec fn Word.is_grown_from(self, inner: Word, piece: Piece) -> Bool {
+  outer = @layers.last() else return false
+  @family == inner.family
+    and @layers == inner.layers + [outer]
+    and outer.piece == piece
+    and outer.peel(@spelling) == inner.spelling
+}
+
 // Returns the word with one more layer, or none if the piece doesn't fit.
 pub fn Word.plus(self, piece: Piece) -> Word? {
   claim if result is some(grown) {
-    grown.family == @family
+    grown.is_grown_from(self, piece)
       and @family.forms.has(grown.spelling)
       and grown.pieces() == @pieces() + [piece]
   }
