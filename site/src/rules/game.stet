@@ -151,30 +151,64 @@ pub fn points_for(full: Word, row_size: Int) -> Int {
   full.spelling.size * points_per_letter * row_size
 }
 
+// Whether a knock at `at` that's allowed brings down the span at `other`.
+spec fn falls_with(wire: Line, at: Position, other: Position) -> Bool {
+  other == at or wire.is_full_between(at, other)
+}
+
 // Takes down a span's word and its loose ice, and hangs a new root there.
 pub fn Game.knock(edit self, at: Position) -> Knock {
-  spec was_full = old @line.spans[at].word.is_full()
+  spec before = old @line
+  spec was_full = before.spans[at].word.is_full()
+  spec has_work = old @ending() is none and not before.spans[at].is_bare()
+  claim result == old @offer(at)
+  claim (result is :shed(_, _)) == (has_work and was_full)
+  claim (result is :crew) == (has_work and not was_full and old @crew_visits > 0)
   claim if not result.is_allowed() { identical(self, old self) }
+  claim @weather == old @weather and @landed == old @landed and @deck == old @deck
+
+  claim every other in 0..span_count {
+    if result.is_allowed() and falls_with(before, at, other) {
+      @line.spans[other].is_bare() and @deck.has(@line.spans[other].word.family)
+    } else {
+      @line.spans[other] == before.spans[other]
+    }
+  }
+
   claim if result.is_allowed() { @line.spans[at].load() == 0 }
+  claim if result is :crew {
+    @crew_visits == old @crew_visits - 1 and @points == old @points and @shed == old @shed
+  }
+
+  claim if result is :shed(row, points) {
+    row == positions().filter(other => falls_with(before, at, other))
+      and points == row.sum(other => 50 * before.spans[other].word.spelling.size * row.size)
+      and @points == old @points + points
+      and @crew_visits == old @crew_visits + row.size - 1
+      and @shed == old @shed + row.map(other => before.spans[other].word)
+  }
+
+  claim if old @falling is some(piece) and @line.takes(piece) { @falling == piece }
+
+  // A full word can always be knocked off, at no cost.
   claim if was_full and old @ending() is none {
     result is :shed(_, _) and @crew_visits >= old @crew_visits
   }
 
-  claim if not was_full and result.is_allowed() {
-    @crew_visits == old @crew_visits - 1 and @points == old @points
+  // No full word is ever taken down unpaid.
+  claim every other in 0..span_count {
+    if before.spans[other].word.is_full() and @line.spans[other] != before.spans[other] {
+      result is :shed(row, _) and row.has(other)
+    }
   }
 
   // A half-built word is never lost to a knock on another span.
   claim every other in 0..span_count {
-    other == at
-      or (old @line).spans[other].word.is_full()
-      or @line.spans[other] == (old @line).spans[other]
+    other == at or before.spans[other].word.is_full() or @line.spans[other] == before.spans[other]
   }
 
   // Knocking never adds weight anywhere.
-  claim every other in 0..span_count {
-    @line.spans[other].load() <= (old @line).spans[other].load()
-  }
+  claim every other in 0..span_count { @line.spans[other].load() <= before.spans[other].load() }
 
   knock = @offer(at)
   match knock {
@@ -197,8 +231,14 @@ pub fn Game.knock(edit self, at: Position) -> Knock {
 // If the falling piece fitted only a word that has gone, another takes its place.
 fn Game.rehang(edit self, row: [Position]) {
   claim every at in 0..span_count {
-    if row.has(at) { @line.spans[at].is_bare() } else { @line.spans[at] == (old @line).spans[at] }
+    if row.has(at) {
+      @line.spans[at].is_bare() and @deck.has(@line.spans[at].word.family)
+    } else {
+      @line.spans[at] == (old @line).spans[at]
+    }
   }
+
+  claim if old @falling is some(piece) and @line.takes(piece) { @falling == piece }
 
   for at in row {
     @line.spans[at] = Span { word: Word(@deck[@next_root.floor_mod(@deck.size)]) }

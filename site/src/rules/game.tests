@@ -58,6 +58,14 @@ test "a row multiplies the score, and earns a visit for each extra word" {
   expect game.line.spans.map(span => span.word.spelling) == ["EVENT", "THANK", "MIND", "LAW", "LAW"]
 }
 
+test "a knock leaves the full words that aren't in its row" {
+  words = [full(), built("HAP", [:y]), full(), full(), bare()]
+  (at, left) = each((0, [2, 3]), (1, [0, 2, 3]), (3, [0]))
+  var game = game_with(words, :ful)
+  _ = game.knock(at)
+  expect positions().filter(other => game.line.spans[other].word == full()) == left
+}
+
 test "a smaller word costs a visit, until there are none left" {
   small = built("HAP", [:y, :un])
   var game = game_with([small, small, small, small, bare()], :ful)

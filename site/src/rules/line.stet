@@ -90,12 +90,24 @@ pub fn Line.receive(edit self, at: Position, piece: Piece) -> Bool {
 
 pub fn Line.takes(self, piece: Piece) -> Bool { @spans.any(span => span.word.takes(piece)) }
 
+// Whether the words at two places are full, and so is every word between them.
+pub spec fn Line.is_full_between(self, one: Position, another: Position) -> Bool {
+  every at in 0..span_count {
+    if one <= at <= another or another <= at <= one { @spans[at].word.layers.size == 3 }
+  }
+}
+
 // A knock brings down a full word, and the unbroken row of full words on either side of it.
 pub fn Line.full_row(self, at: Position) -> List<Position> {
+  claim result == positions().filter(other => @is_full_between(at, other))
   claim every other in result { @spans[other].word.is_full() }
 
   positions()
     .filter(other => @spans[min(at, other)..max(at, other) + 1].all(span => span.word.is_full()))
 }
 
-pub fn positions() -> List<Position> { [0, 1, 2, 3, 4] }
+pub fn positions() -> List<Position> {
+  claim result.size == span_count and every at in 0..span_count { result[at] == at }
+
+  [0, 1, 2, 3, 4]
+}
