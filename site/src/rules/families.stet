@@ -26,7 +26,10 @@ pub fn parse(text: Str) -> List<Family> {
 // Finds the spelling by which the piece makes a listed form, and returns its layer and that form.
 pub fn Family.join(self, base: Str, piece: Piece) -> (Layer, Text)? {
   claim if result is some((layer, form)) {
-    @forms.has(form) and layer.piece == piece and layer.peel(form) == base
+    @forms.has(form)
+      and layer.piece == piece
+      and layer.is_well_spelled(base)
+      and layer.peel(form) == base
   }
 
   for layer in possible_layers(base, piece) {

@@ -15,10 +15,13 @@ pub type Word {
   claim peels_to_root(@family, @spelling, @layers)
 
 // Taking the layers off one at a time passes only through listed forms, and ends at the exact root.
+// What comes off each time is the letters of that layer's piece.
 spec fn peels_to_root(family: Family, form: Str, layers: [Layer]) -> Bool {
   outer = layers.last() else return form == family.root
   inner = outer.peel(form) else return false
-  family.forms.has(form) and peels_to_root(family, inner, layers[..layers.size - 1])
+  family.forms.has(form)
+    and outer.is_well_spelled(inner)
+    and peels_to_root(family, inner, layers[..layers.size - 1])
 }
 
 pub fn Word.new(family: Family) -> Word { Word { family, spelling: family.root, layers: [] } }
