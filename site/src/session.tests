@@ -1,6 +1,7 @@
 import test_tabs { css, wait }
 import ./player { EchoRoots, begin, caption, drop_on, figures, knock_button, span_x, words }
 import ./rules/families { Family }
+import ./rules/samples { deck_of }
 
 with test_tabs, Roots = EchoRoots {}
 
@@ -99,7 +100,7 @@ data SparseRoots {}
 
 SparseRoots is Roots {
   fn deck(self, _seed: Int) -> List<Family> {
-    families.parse("do redo redoing\n\nice\n\nsleet\n\nhail\n\nfrost\n\nhelp helpful")
+    deck_of("do redo redoing\n\nice\n\nsleet\n\nhail\n\nfrost\n\nhelp helpful")
   }
 }
 

@@ -3,7 +3,12 @@
 import ./pieces { Piece }
 import ./spelling { Layer, possible_layers }
 
-pub data Family { root: Text, forms: List<Text> }
+// This is far longer than any listed form, and keeps a score from overflowing.
+pub const longest_form = 40
+
+pub data Family { root: Text, forms: List<Text> } where forms.all(form => form.size <= longest_form)
+
+pub data FormIsTooLong { root: Text }
 
 const listing: Str = embed "families.txt"
 
@@ -17,6 +22,7 @@ pub fn parse(text: Str) -> List<Family> {
     for word in paragraph.words() { forms.push(word) }
     if forms.is_empty() { continue }
     root = forms.remove(0)
+    if not forms.all(form => form.size <= longest_form) { fail FormIsTooLong { root } }
     families.push(Family { root, forms })
   }
 

@@ -11,6 +11,11 @@ test "a paragraph is a root and its forms" {
   expect parse("").is_empty()
 }
 
+test "a form that's too long to score is refused" {
+  expect parse("re\n  {"re".repeat(20)}").size == 1
+  expect parse("re\n  {"re".repeat(20)}d") fails FormIsTooLong { root: "RE" }
+}
+
 test "the family picks the spelling" {
   expect joined("HAP", "HAPPY", :ness) == "HAPPINESS"
   expect joined("LOVE", "LOVE", :able) == "LOVABLE"

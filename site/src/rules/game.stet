@@ -1,8 +1,10 @@
 // One night on the line, as a series of moves. It knows nothing of time or the screen.
+must not panic
+
 import random { Rng }
 import ./cloud
-import ./families { Family }
-import ./line { Line, Position, Span, positions, span_count }
+import ./families { Family, longest_form }
+import ./line { Line, Position, Row, Span, positions, span_count }
 import ./pieces { Piece }
 import ./weather { Weather }
 import ./word { Word }
@@ -38,7 +40,10 @@ pub type Game {
   claim if @falling is none and @landed < pieces_per_night {
     every piece: Piece { not @line.takes(piece) }
   }
-  claim @crew_visits >= 0
+  // No layer is paid for twice, so a night's visits and points can't be run up without end.
+  claim 3 * @shed.size + @line.layer_count() <= @landed
+  claim 0 <= @crew_visits <= @weather.crew_visits + @shed.size
+  claim 0 <= @points <= 30 * @landed + 50 * longest_form * span_count * @shed.size
 
 pub fn Game.new(weather: Weather, deck: Deck, seed: Int) -> Game {
   var rng = random.new(seed)
@@ -91,6 +96,7 @@ pub data Landing { piece: Piece, fits: Bool, points: Int }
 
 // Lands the falling piece on a span, and starts the next. Returns none if there's none to land.
 pub fn Game.land(edit self, at: Position) -> Landing? {
+  claim terminates
   claim (result is none) == (old @falling is none or old @ending() is not none)
   claim if result is none { identical(self, old self) }
   claim if result is some(landing) {
@@ -131,12 +137,22 @@ pub fn Game.land(edit self, at: Position) -> Landing? {
 }
 
 // What knocking a span does. The last two are refusals.
-pub type Knock = shed(row: List<Position>, points: Int) | crew | no_visits_left | nothing_to_do
+pub type Knock = shed(row: Row, points: Int) | crew | no_visits_left | nothing_to_do
 
 pub fn Knock.is_allowed(self) -> Bool { self is :shed(_, _) | :crew }
 
 // What `knock` would do now.
 pub fn Game.offer(self, at: Position) -> Knock {
+  spec has_work = @ending() is none and not @line.spans[at].is_bare()
+  spec is_full = @line.spans[at].word.layers.size == 3
+  claim (result is :shed(_, _)) == (has_work and is_full)
+  claim (result is :crew) == (has_work and not is_full and @crew_visits > 0)
+  claim if result is :shed(row, points) {
+    row == @line.full_row(at)
+      and points == row.sum(other => 50 * @line.spans[other].word.spelling.size * row.size)
+      and 0 <= points <= 50 * longest_form * span_count * row.size
+  }
+
   if @ending() is not none or @line.spans[at].is_bare() { return :nothing_to_do }
   if not @line.spans[at].word.is_full() {
     return if @crew_visits > 0 { :crew } else { :no_visits_left }
@@ -148,6 +164,9 @@ pub fn Game.offer(self, at: Position) -> Knock {
 
 // What a full word scores when it falls in a row of this size.
 pub fn points_for(full: Word, row_size: Int) -> Int {
+  proved require 0 <= row_size <= span_count
+  claim result == 50 * full.spelling.size * row_size
+
   full.spelling.size * points_per_letter * row_size
 }
 
@@ -160,10 +179,8 @@ spec fn falls_with(wire: Line, at: Position, other: Position) -> Bool {
 pub fn Game.knock(edit self, at: Position) -> Knock {
   spec before = old @line
   spec was_full = before.spans[at].word.is_full()
-  spec has_work = old @ending() is none and not before.spans[at].is_bare()
+  claim terminates
   claim result == old @offer(at)
-  claim (result is :shed(_, _)) == (has_work and was_full)
-  claim (result is :crew) == (has_work and not was_full and old @crew_visits > 0)
   claim if not result.is_allowed() { identical(self, old self) }
   claim @weather == old @weather and @landed == old @landed and @deck == old @deck
 
@@ -181,9 +198,7 @@ pub fn Game.knock(edit self, at: Position) -> Knock {
   }
 
   claim if result is :shed(row, points) {
-    row == positions().filter(other => falls_with(before, at, other))
-      and points == row.sum(other => 50 * before.spans[other].word.spelling.size * row.size)
-      and @points == old @points + points
+    @points == old @points + points
       and @crew_visits == old @crew_visits + row.size - 1
       and @shed == old @shed + row.map(other => before.spans[other].word)
   }
@@ -213,10 +228,11 @@ pub fn Game.knock(edit self, at: Position) -> Knock {
   knock = @offer(at)
   match knock {
     :shed(row, points) => {
+      words = row.map(other => @line.spans[other].word)
+      @rehang(row)
       @points += points
       @crew_visits += row.size - 1
-      @shed.append(row.map(other => @line.spans[other].word))
-      @rehang(row)
+      @shed.append(words)
     }
     :crew => {
       @crew_visits -= 1
@@ -230,6 +246,10 @@ pub fn Game.knock(edit self, at: Position) -> Knock {
 
 // If the falling piece fitted only a word that has gone, another takes its place.
 fn Game.rehang(edit self, row: [Position]) {
+  proved require every later in 0..row.size {
+    every earlier in 0..later { row[earlier] < row[later] }
+  }
+
   claim every at in 0..span_count {
     if row.has(at) {
       @line.spans[at].is_bare() and @deck.has(@line.spans[at].word.family)
@@ -240,9 +260,16 @@ fn Game.rehang(edit self, row: [Position]) {
 
   claim if old @falling is some(piece) and @line.takes(piece) { @falling == piece }
 
-  for at in row {
-    @line.spans[at] = Span { word: Word(@deck[@next_root.floor_mod(@deck.size)]) }
-    @next_root += 1
+  claim @line.layer_count()
+    == (old @line).layer_count() - row.sum(at => (old @line).spans[at].word.layers.size)
+
+  for i, at in row {
+    invariant @line.layer_count()
+      == (old @line).layer_count() - row[..i].sum(it => (old @line).spans[it].word.layers.size)
+
+    drawn = @next_root.floor_mod(@deck.size)
+    @line.spans[at] = Span { word: Word(@deck[drawn]) }
+    @next_root = drawn + 1
   }
 
   still_fits = @falling is some(piece) and @line.takes(piece)

@@ -1,7 +1,17 @@
 import ./samples { built, line_of, plain_deck }
 
+// It's a game in which every piece so far has joined one of these words.
 fn game_with(words: [Word], falling: Piece?) -> Game {
-  Game { ..Game(:rain, plain_deck(), 1), line: line_of(words), falling }
+  wire = line_of(words)
+  fits = if falling is some(piece) {
+    wire.takes(piece)
+  } else {
+    not Piece.all.any(it => wire.takes(it))
+  }
+
+  if not fits { panic("no game could come to this") }
+  landed = words.sum(it => it.layers.size)
+  Game { ..Game(:rain, plain_deck(), 1), line: wire, falling, landed }
 }
 
 fn bare() -> Word { built("LAW", []) }
@@ -14,7 +24,7 @@ test "each layer scores more than the last, and a misfit scores nothing" {
   (at, fits, points) = each((0, false, 0), (1, true, 20), (2, true, 30))
   var game = game_with(words, :ness)
   expect game.land(at) == Landing { piece: :ness, fits, points }
-  expect game.score() == points and game.landed == 1
+  expect game.score() == points and game.landed == 3 + 1
 }
 
 test "a landing adds to what's on the span, and keeps the rest" {
@@ -39,7 +49,8 @@ test "the wire holds at its limit, and snaps past it" {
 test "the clock runs from six in the evening to six in the morning" {
   (landed, shown) =
     each((0, "6:00 pm"), (35, "11:50 pm"), (36, "12:00 am"), (43, "1:10 am"), (72, "6:00 am"))
-  expect Game { ..Game(:rain, plain_deck(), 1), falling: none, landed }.clock() == shown
+  stuck = Word(Family { root: "ICE", forms: [] })
+  expect Game { ..game_with(List.filled(5, stuck), none), landed }.clock() == shown
 }
 
 test "a full word is knocked off for fifty points a letter, and the next root is hung" {

@@ -7,6 +7,9 @@ pub const span_count = 5
 // A span's place in the line, from the left.
 pub type Position = Int where 0 <= it < span_count
 
+// The spans that one knock brings down.
+pub type Row = List<Position> where it.size <= span_count
+
 // A piece that doesn't fit the word freezes onto the wire as `loose` ice.
 pub data Span { word: Word, loose: List<Piece> = [] }
 
@@ -88,6 +91,14 @@ pub fn Line.receive(edit self, at: Position, piece: Piece) -> Bool {
   @spans[at].receive(piece)
 }
 
+pub spec fn Line.layer_count(self) -> Int {
+  @spans[0].word.layers.size
+    + @spans[1].word.layers.size
+    + @spans[2].word.layers.size
+    + @spans[3].word.layers.size
+    + @spans[4].word.layers.size
+}
+
 pub fn Line.takes(self, piece: Piece) -> Bool { @spans.any(span => span.word.takes(piece)) }
 
 // Whether the words at two places are full, and so is every word between them.
@@ -98,8 +109,12 @@ pub spec fn Line.is_full_between(self, one: Position, another: Position) -> Bool
 }
 
 // A knock brings down a full word, and the unbroken row of full words on either side of it.
-pub fn Line.full_row(self, at: Position) -> List<Position> {
-  claim result == positions().filter(other => @is_full_between(at, other))
+pub fn Line.full_row(self, at: Position) -> Row {
+  claim every other in 0..span_count { result.has(other) == @is_full_between(at, other) }
+  claim every later in 0..result.size {
+    every earlier in 0..later { result[earlier] < result[later] }
+  }
+
   claim every other in result { @spans[other].word.is_full() }
 
   positions()

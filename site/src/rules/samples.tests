@@ -23,3 +23,7 @@ pub fn plain_deck() -> List<Family> {
     forms: ["{root}FUL", "UN{root}FUL", "UN{root}FULNESS"],
   })
 }
+
+pub fn deck_of(listing: Str) -> List<Family> {
+  families.parse(listing) catch _ { panic("a form is too long") }
+}

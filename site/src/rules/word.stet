@@ -1,5 +1,5 @@
 // A root, and the layers that have frozen onto it.
-import ./families { Family }
+import ./families { Family, longest_form }
 import ./pieces { Piece }
 import ./spelling { Layer }
 
@@ -10,9 +10,9 @@ pub type Word {
   pub readonly family: Family,
   pub readonly spelling: Text,
   pub readonly layers: List<Layer>,
-}
-  claim @layers.size <= full_layers
+} where layers.size <= full_layers
   claim peels_to_root(@family, @spelling, @layers)
+  claim @layers.is_empty() or @spelling.size <= longest_form
 
 // Taking the layers off one at a time passes only through listed forms, and ends at the exact root.
 // What comes off each time is the letters of that layer's piece.
@@ -68,6 +68,7 @@ pub fn Word.peeled(self) -> Word? {
 pub fn Word.peelings(self) -> List<Word> {
   claim result.size == @layers.size + 1
   claim result[0].spelling == @spelling and result[@layers.size].spelling == @family.root
+  decreases @layers.size
 
   var stages: List<Word> = [self]
   if @peeled() is some(inner) { stages.append(inner.peelings()) }
@@ -75,10 +76,21 @@ pub fn Word.peelings(self) -> List<Word> {
 }
 
 // Whether it has three layers, or some run of pieces would give it them.
-pub fn Word.can_fill(self) -> Bool { @is_full() or Piece.all.any(piece => @is_helped_by(piece)) }
+pub fn Word.can_fill(self) -> Bool {
+  decreases 2 * (full_layers - @layers.size) + 1
+
+  if @is_full() { return true }
+  for piece in Piece.all {
+    if @is_helped_by(piece) { return true }
+  }
+
+  false
+}
 
 // Whether the piece fits, and leaves a way to three layers.
 pub fn Word.is_helped_by(self, piece: Piece) -> Bool {
+  decreases 2 * (full_layers - @layers.size)
+
   @plus(piece) is some(grown) and grown.can_fill()
 }
 

@@ -2,13 +2,14 @@ import test_tabs { css }
 import ../player { EchoRoots, begin, drop_on, knock_button, steer }
 import ../roots { Roots }
 import ../rules/families { Family }
+import ../rules/samples { deck_of }
 
 // Only RE falls at first. It leads somewhere on DO, nowhere on TRY, and doesn't fit the rest.
 data MixedRoots {}
 
 MixedRoots is Roots {
   fn deck(self, _seed: Int) -> List<Family> {
-    families.parse("do redo reredo rereredo\n\ntry retry\n\nice\n\nsleet\n\nhail")
+    deck_of("do redo reredo rereredo\n\ntry retry\n\nice\n\nsleet\n\nhail")
   }
 }
 
