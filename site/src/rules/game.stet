@@ -46,6 +46,14 @@ pub type Game {
   claim 0 <= @points <= 30 * @landed + 50 * longest_form * span_count * @shed.size
 
 pub fn Game.new(weather: Weather, deck: Deck, seed: Int) -> Game {
+  claim result.weather == weather and result.crew_visits == weather.crew_visits
+  claim result.landed == 0 and result.points == 0 and result.shed.is_empty()
+  claim every at in 0..span_count {
+    result.line.spans[at].is_bare() and result.line.spans[at].word.family == deck[at]
+  }
+
+  claim if result.falling is some(piece) { result.line.finds_kind(piece) }
+
   var rng = random.new(seed)
   wire = Line { spans: deck[..span_count].map(family => Span { word: Word(family) }) }
   falling = cloud.next_piece(wire, edit rng)
@@ -123,6 +131,7 @@ pub fn Game.land(edit self, at: Position) -> Landing? {
       and @landed == old @landed + 1
   }
 
+  claim if result is not none and @falling is some(next) { @line.finds_kind(next) }
   claim @weather == old @weather and @crew_visits == old @crew_visits and @shed == old @shed
   claim @deck == old @deck and @next_root == old @next_root
 
@@ -203,7 +212,9 @@ pub fn Game.knock(edit self, at: Position) -> Knock {
       and @shed == old @shed + row.map(other => before.spans[other].word)
   }
 
+  // A piece that still fits stays, even if it now helps no word. Only a new one has to be kind.
   claim if old @falling is some(piece) and @line.takes(piece) { @falling == piece }
+  claim if @falling is some(piece) and old @falling != piece { @line.finds_kind(piece) }
 
   // A full word can always be knocked off, at no cost.
   claim if was_full and old @ending() is none {
@@ -259,6 +270,7 @@ fn Game.rehang(edit self, row: [Position]) {
   }
 
   claim if old @falling is some(piece) and @line.takes(piece) { @falling == piece }
+  claim if @falling is some(piece) and old @falling != piece { @line.finds_kind(piece) }
 
   claim @line.layer_count()
     == (old @line).layer_count() - row.sum(at => (old @line).spans[at].word.layers.size)

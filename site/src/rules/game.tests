@@ -92,6 +92,19 @@ test "a piece is replaced if the crew takes the only word that it fits" {
   expect game.falling == :ful
 }
 
+test "a piece that still fits stays after a knock, even if it no longer helps a word" {
+  words = [built("HAP", [:y]), built("HELP", [:less]), bare(), bare(), bare()]
+  var game = game_with(words, :ness)
+  expect game.line.spans[0].word.is_helped_by(:ness)
+  _ = game.knock(0)
+  expect game.falling == :ness
+  expect not game.line.spans.any(span => span.word.is_helped_by(:ness))
+
+  // The one after it is chosen afresh.
+  _ = game.land(1)
+  expect game.falling == :ful
+}
+
 test "when nothing fits, the rain waits for the crew, and without one the line is frozen" {
   stuck = built("HELP", [:ing])
   var game = game_with([stuck, stuck, stuck, stuck, stuck], none)

@@ -101,6 +101,12 @@ pub spec fn Line.layer_count(self) -> Int {
 
 pub fn Line.takes(self, piece: Piece) -> Bool { @spans.any(span => span.word.takes(piece)) }
 
+// Whether the piece helps some word toward three layers, or else no piece could.
+pub spec fn Line.finds_kind(self, piece: Piece) -> Bool {
+  (any span in @spans { span.word.is_helped_by(piece) })
+    or every span in @spans { span.word.is_full() or not span.word.can_fill() }
+}
+
 // Whether the words at two places are full, and so is every word between them.
 pub spec fn Line.is_full_between(self, one: Position, another: Position) -> Bool {
   every at in 0..span_count {

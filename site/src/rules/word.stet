@@ -77,6 +77,9 @@ pub fn Word.peelings(self) -> List<Word> {
 
 // Whether it has three layers, or some run of pieces would give it them.
 pub fn Word.can_fill(self) -> Bool {
+  claim result == (@is_full() or any piece: Piece { @is_helped_by(piece) })
+  claim never panics except ["deep recursion"]
+  claim terminates
   decreases 2 * (full_layers - @layers.size) + 1
 
   if @is_full() { return true }
@@ -89,6 +92,7 @@ pub fn Word.can_fill(self) -> Bool {
 
 // Whether the piece fits, and leaves a way to three layers.
 pub fn Word.is_helped_by(self, piece: Piece) -> Bool {
+  claim result == (@plus(piece) is some(grown) and grown.can_fill())
   decreases 2 * (full_layers - @layers.size)
 
   @plus(piece) is some(grown) and grown.can_fill()

@@ -27,6 +27,22 @@ test "some words are dead ends, though they may take another piece" {
   expect built("HELP", [:less]).takes(:ness)
 }
 
+// This works down from the full words, where the game searches upward.
+test "a listed word is a dead end just when no full word peels back through it" {
+  for family in families.built_in {
+    var all = List<Word>(), waiting: List<Word> = [Word(family)]
+    while waiting.pop() is some(next) {
+      waiting.append(Piece.all.filter_map(piece => next.plus(piece)))
+      all.push(next)
+    }
+
+    on_the_way = all.filter(it => it.layers.size == 3).flat_map(it => it.peelings())
+    for word in all {
+      expect (word.spelling, word.can_fill()) == (word.spelling, on_the_way.has(word))
+    }
+  }
+}
+
 test "every built-in root can reach three layers" {
   for family in families.built_in { expect Word(family).can_fill() }
 }
