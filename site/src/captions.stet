@@ -1,4 +1,6 @@
 // The sentence under the picture, which says what the last move did.
+must not panic
+
 import ./rules/game { Ending, Game, Knock, pieces_per_night, points_per_spare_visit }
 import ./rules/line { Line, Position }
 import ./rules/pieces { Piece }
@@ -13,6 +15,8 @@ pub fn opening(has_touch_screen: Bool) -> Text {
 }
 
 pub fn landing(before: Line, at: Position, piece: Piece) -> Text {
+  proved require before.takes(piece)
+
   base = before.spans[at].word
   grown = base.plus(piece) else return misfit(before, base, piece)
   made = "{piece.sum_with(base.spelling)} = {grown.spelling}."
@@ -24,6 +28,8 @@ pub fn landing(before: Line, at: Position, piece: Piece) -> Text {
 }
 
 fn misfit(before: Line, base: Word, piece: Piece) -> Text {
+  proved require before.takes(piece)
+
   reason = if base.is_full() {
     "{base.spelling} is full"
   } else {
@@ -32,7 +38,7 @@ fn misfit(before: Line, base: Word, piece: Piece) -> Text {
 
   better = before.spans.first_where(span => span.word.is_helped_by(piece))
     else before.spans.first_where(span => span.word.takes(piece))
-    else panic("a falling piece fits some word")
+    else never
   "{reason}, so the piece froze to the wire. It would have fit {better.word.spelling}."
 }
 

@@ -22,6 +22,12 @@ test "a misfit names a word that it would have helped, and not a dead end" {
   expect landing(sample(), 3, :ly).starts_with("UNLUCKILY is full, so")
 }
 
+test "a misfit names a dead end if that's all that it would have fit" {
+  bare = built("LAW", [])
+  expect landing(line_of([bare, bare, built("HELP", [:less]), bare, bare]), 0, :ness)
+    == "LAW + NESS isn’t listed, so the piece froze to the wire. It would have fit HELPLESS."
+}
+
 test "a word that's knocked off is peeled back to its root" {
   expect knock(sample(), 3, :shed([3], 450)) == "UNLUCKILY → UNLUCKY → LUCKY → LUCK."
 }

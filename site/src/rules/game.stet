@@ -276,6 +276,10 @@ fn Game.rehang(edit self, row: [Position]) {
     == (old @line).layer_count() - row.sum(at => (old @line).spans[at].word.layers.size)
 
   for i, at in row {
+    invariant every later in i..row.size {
+      @line.spans[row[later]] == (old @line).spans[row[later]]
+    }
+
     invariant @line.layer_count()
       == (old @line).layer_count() - row[..i].sum(it => (old @line).spans[it].word.layers.size)
 
