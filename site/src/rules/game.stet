@@ -61,6 +61,8 @@ pub fn Game.new(weather: Weather, deck: Deck, seed: Int) -> Game {
 }
 
 pub fn Game.score(self) -> Int {
+  claim result == @points + (if @ending() == :dawn { 250 * @crew_visits } else { 0 })
+
   @points + (if @ending() is some(:dawn) { @crew_visits * points_per_spare_visit } else { 0 })
 }
 
@@ -80,6 +82,9 @@ pub fn Game.clock(self) -> Text {
 pub fn Game.snapped_span(self) -> Position? {
   claim (result is none) == every at in 0..span_count { @line.strain(at) <= @weather.limit }
   claim if result is some(at) { @line.strain(at) > @weather.limit }
+  claim if result is some(at) {
+    every other in 0..span_count { @line.strain(other) <= @line.strain(at) }
+  }
 
   positions().filter(at => @line.strain(at) > @weather.limit).max_by(at => @line.strain(at))
 }
@@ -89,7 +94,17 @@ pub type Ending = dawn | snapped(Position) | frozen
 
 pub fn Game.ending(self) -> Ending? {
   claim (result is some(:snapped(_))) == (@snapped_span() is not none)
-  claim if result is some(:dawn) { @landed == pieces_per_night }
+  claim if result is some(:snapped(at)) { @snapped_span() == at }
+  spec is_quiet = @snapped_span() is none and every span in @line.spans { not span.word.is_full() }
+  claim (result is some(:dawn)) == (is_quiet and @landed == 72)
+
+  // The night is never lost to the cold while a piece could fit, or a span could be cleared.
+  claim if result is some(:frozen) {
+    is_quiet
+      and @landed < 72
+      and (every piece: Piece { not @line.takes(piece) })
+      and (@crew_visits == 0 or every span in @line.spans { span.is_bare() })
+  }
 
   if @snapped_span() is some(at) { return :snapped(at) }
 

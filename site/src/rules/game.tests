@@ -140,6 +140,47 @@ test "a careful player sees the dawn" (seed: u16) {
   expect game.ending() == :dawn
 }
 
+// This player drops and knocks anywhere, so their nights end badly in all sorts of ways.
+test "a reckless player's night ends, and the books balance" (weather: Weather, seed: u16) {
+  var rng = random.new(seed), deck = families.built_in
+  rng.shuffle(edit deck)
+  var game = Game(weather, deck, seed), hung = deck[..5].map(family => family.root)
+  var drawn = 5, score = 0, visits = Int(weather.crew_visits), fallen = List.filled(5, 0)
+  while game.ending() is none {
+    (before, at) = (game.line.spans, rng.below(5))
+    if game.falling is some(piece)
+        and rng.chance(if before[at].word.takes(piece) { 1.0 } else { 0.1 }) {
+      _ = game.land(at)
+      fallen[at] += 2 * piece.letters.size
+      if game.line.spans[at].word != before[at].word {
+        score += 10 * (before[at].word.layers.size + 1)
+      }
+    } else if rng.chance(0.1) {
+      _ = game.knock(at)
+      cleared = positions().filter(it => game.line.spans[it] != before[it])
+      for it in cleared {
+        if before[it].word.is_full() { score += 50 * before[it].word.spelling.size * cleared.size }
+        hung[it] = deck[drawn % deck.size].root
+        fallen[it] = 0
+        drawn += 1
+      }
+
+      if not cleared.is_empty() {
+        visits += if before[at].word.is_full() { cleared.size - 1 } else { -1 }
+      }
+    }
+
+    expect game.line.spans.map(span => span.word.family.root) == hung
+    expect game.line.spans.map(span => span.load()) == fallen and game.crew_visits == visits
+  }
+
+  expect game.score() == score + (if game.ending() == :dawn { 250 * visits } else { 0 })
+}
+
+test "each weather has the wire and the crew that README.md gives it" {
+  expect Weather.all.map(it => (it.limit, Int(it.crew_visits))) == [(40, 3), (36, 3), (32, 2)]
+}
+
 test "pieces fall faster as the night goes on" {
   dusk = Game(:rain, plain_deck(), 1)
   expect dusk.fall_seconds() == 12.0

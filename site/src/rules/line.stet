@@ -72,6 +72,9 @@ spec fn Line.load_at(self, at: Int) -> Int {
 
 // Whether one more piece could be enough to take the span past the limit.
 pub fn Line.is_at_risk(self, at: Position, limit: Int) -> Bool {
+  claim result == any piece: Piece { @strain(at) + piece.weight() > limit }
+
+  prove Piece.ness.weight() == heaviest_weight
   @strain(at) + heaviest_weight > limit
 }
 
