@@ -41,6 +41,10 @@ pub fn drop_on(tab: BrowserTab, at: Int) {
   wait(500ms)
 }
 
+pub fn is_town_lit(tab: BrowserTab) -> Bool {
+  List.filled_by(30, i => tab.color_at(css("canvas"), F64(60 + i * 4), 600)).any(it => it.r > 120)
+}
+
 // Only RE ever falls on these roots, so a test can work out a whole game. A layer weighs 4 kg.
 pub data EchoRoots {}
 

@@ -1,5 +1,5 @@
 import test_tabs { BrowserTab, TestColor, css, wait }
-import ../player { EchoRoots, begin, drop_on, span_x, steer }
+import ../player { EchoRoots, begin, drop_on, is_town_lit, span_x, steer }
 import ../roots { Roots }
 
 with test_tabs, Roots = EchoRoots {}
@@ -46,10 +46,6 @@ test "a span turns red when one more piece could snap it" {
   expect tab.count(css(".at-risk")) == 0 and find_y(tab, 60, 310, 400, is_red) is none
   drop_on(tab, 0)
   expect tab.count(css(".at-risk")) == 1 and find_y(tab, 60, 310, 400, is_red) is not none
-}
-
-fn is_town_lit(tab: BrowserTab) -> Bool {
-  List.filled_by(30, i => tab.color_at(css("canvas"), F64(60 + i * 4), 600)).any(it => it.r > 120)
 }
 
 test "the town goes dark when the wire snaps, and is lit again for the next night" {

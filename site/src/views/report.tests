@@ -1,6 +1,8 @@
 import test_tabs { BrowserTab, css, wait }
-import ../player { EchoRoots, begin, caption, drop_on, figures, knock_button, words }
+import ../player { EchoRoots, begin, caption, drop_on, figures, is_town_lit, knock_button, words }
 import ../roots { Roots }
+import ../rules/families { Family }
+import ../rules/samples { deck_of }
 
 with test_tabs, Roots = EchoRoots {}
 
@@ -23,6 +25,43 @@ test "a snapped wire ends the night, and nothing can be knocked off after it" {
   expect words(tab) == "DO TRY MAKE PAINT RUN" and figures(tab) == ["0", "6:00 pm", "2"]
 }
 
+// Only the first span's roots take a piece, and each takes just one.
+data BarrenRoots {}
+
+BarrenRoots is Roots {
+  fn deck(self, _seed: Int) -> List<Family> {
+    deck_of("do redo\n\nice\n\nsleet\n\nhail\n\nfrost\n\ntry retry\n\nmake remake")
+  }
+}
+
+test "the line freezes when nothing fits and the crew is used up" with Roots = BarrenRoots {} {
+  tab = begin("Ice storm")
+  for _ in 0..2 {
+    drop_on(tab, 0)
+    wait(3s)
+    expect caption(tab) == "No word can take another piece. Clear a span to go on."
+    expect tab.count(css("dialog")) == 0
+    tab.press("up")
+    wait(500ms)
+  }
+
+  expect is_town_lit(tab)
+  drop_on(tab, 0)
+  reason = "At 6:30 pm no word could take a piece, and there was no crew left to call."
+  expect caption(tab) == reason
+  expect words(tab) == "REMAKE ICE SLEET HAIL FROST" and tab.is_disabled(knock_button(0))
+  wait(3s)
+  expect not is_town_lit(tab)
+  expect tab.texts(css("dialog h2, dialog p")) == [
+    "The line froze solid",
+    reason,
+    "30 is your new best in Ice storm.",
+    "No word was knocked off. Try building one up to three layers.",
+  ]
+  tab.click("Play again")
+  expect words(tab) == "DO ICE SLEET HAIL FROST" and figures(tab) == ["0", "6:00 pm", "2"]
+}
+
 test "each weather's best score outlasts a reload and a worse night" {
   tab = begin("Ice storm")
   for _ in 0..3 { drop_on(tab, 0) }
@@ -42,12 +81,18 @@ test "a whole night, played to dawn" {
   set_time_limit(3m)
   tab = begin("Drizzle")
   dusk_sky = tab.color_at(css("canvas"), 1000, 200)
-  for _ in 0..24 {
+  for round in 0..24 {
     for _ in 0..3 { drop_on(tab, 0) }
+    if round == 23 {
+      expect caption(tab) == "The rain has stopped. Knock off what’s ready to end the night."
+    }
+
     tab.press("up")
   }
 
+  expect caption(tab) == "It’s dawn, and the thaw has come. You earn 750 for 3 spare crew visits."
   wait(3s)
+  expect is_town_lit(tab)
   expect tab.texts(css("dialog h2, dialog h3")) == ["The lights stayed on", "24 words knocked off"]
   expect tab.texts(css(".shed li"))[..3] == ["REREREDO", "RERERESET", "REREREMIX"]
   tab.hover(css(".shed li:first-child"))
@@ -58,4 +103,6 @@ test "a whole night, played to dawn" {
   // 144 more in the REs that's 11,050. The layers add 24 times 60, and three spare visits add 750.
   expect tab.texts(css(".total strong")) == ["13,240"]
   expect tab.color_at(css("canvas"), 1000, 200).g > dusk_sky.g + 40
+  tab.click("Change the weather")
+  expect tab.texts(css(".best")) == ["Best: 13,240"]
 }
