@@ -1,5 +1,5 @@
-import test_tabs { css, open_tab, wait }
-import ./player { PlainRoots, begin, figures, span_x, words }
+import test_tabs { css, open_blank_tab, open_tab, wait }
+import ./player { PlainRoots, begin, caption, figures, span_x, words }
 
 with test_tabs, Roots = PlainRoots {}
 
@@ -24,6 +24,31 @@ test "the keys steer a piece onto a word, and the gauges show its weight" {
   expect tab.texts(css(".strain")) == ["3/40 kg", "6/40 kg", "3/40 kg", "0/40 kg", "0/40 kg"]
   expect tab.texts(css(".parts"))[..2] == ["load 0 + drag 3", "load 6 + drag 0"]
   expect tab.count(css(".layers .filled")) == 1
+}
+
+test "steering stops at the last span" {
+  tab = begin("Drizzle")
+  for _ in 0..4 { tab.press("right") }
+  expect player.picture(tab) == "-FUL is falling toward TRUTH"
+  tab.press("left")
+  expect player.picture(tab) == "-FUL is falling toward GRACE"
+}
+
+test "a right click drops nothing" {
+  tab = begin("Drizzle")
+  tab.right_click(css("canvas"))
+  expect words(tab) == "HELP LAW FAITH GRACE TRUTH"
+  tab.click(css("canvas"))
+  expect words(tab) == "HELP LAW FAITHFUL GRACE TRUTH"
+}
+
+test "the first caption suits the device" {
+  (has_touch_screen, advice) = each((true, "Tap a word"), (false, "Steer with the mouse"))
+  tab = open_blank_tab()
+  if has_touch_screen { tab.add_touch_screen() }
+  tab.visit("/")
+  tab.click("Play Drizzle")
+  expect caption(tab).starts_with(advice)
 }
 
 test "a piece that's left alone lands by itself" {

@@ -28,6 +28,10 @@ test "a misfit names a dead end if that's all that it would have fit" {
     == "LAW + NESS isn’t listed, so the piece froze to the wire. It would have fit HELPLESS."
 }
 
+test "the crew's caption names the word that it took" {
+  expect knock(sample(), 2, :crew) == "The crew took down UNHAPPY."
+}
+
 test "a word that's knocked off is peeled back to its root" {
   expect knock(sample(), 3, :shed([3], 450)) == "UNLUCKILY → UNLUCKY → LUCKY → LUCK."
 }

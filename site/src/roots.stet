@@ -15,3 +15,9 @@ pub ShuffledRoots is Roots {
     shuffled
   }
 }
+
+test "a night's deck has each built-in family once, in an order of its own" (seed: u32) {
+  deck = ShuffledRoots {}.deck(seed)
+  expect deck.sorted_by(it => it.root) == families.built_in.sorted_by(it => it.root)
+  expect deck != ShuffledRoots {}.deck(Int(seed) + 1)
+}

@@ -48,6 +48,31 @@ test "a knock doesn't send the falling piece back up" {
   expect words(tab) == "RESET TRY MAKE PAINT RUN"
 }
 
+test "by nine o'clock, a storm's piece lands in a little over six seconds" {
+  tab = begin("Ice storm")
+  for _ in 0..6 {
+    for _ in 0..3 { drop_on(tab, 0) }
+    tab.press("up")
+  }
+
+  wait(5.25s)
+  expect figures(tab)[1] == "9:00 pm"
+  wait(750ms)
+  expect figures(tab)[1] == "9:10 pm"
+}
+
+test "a new night's first piece starts from the top" {
+  tab = begin("Ice storm")
+  wait(5s)
+  tab.press("escape")
+  tab.click("Give up this night")
+  tab.click("Play Ice storm")
+  wait(6s)
+  expect words(tab) == "DO TRY MAKE PAINT RUN"
+  wait(2s)
+  expect words(tab) == "DO TRY REMAKE PAINT RUN"
+}
+
 test "the rain waits while no word has room" {
   tab = begin("Drizzle")
   for i in 0..15 { drop_on(tab, i % 5) }

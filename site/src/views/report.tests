@@ -77,6 +77,29 @@ test "each weather's best score outlasts a reload and a worse night" {
   expect tab.has_text("Play Ice storm", "Best: 460")
 }
 
+test "a tie isn't a new best" {
+  tab = begin("Ice storm")
+  overload(tab, 0)
+  wait(3s)
+  tab.click("Play again")
+  wait(1s)
+  overload(tab, 0)
+  wait(3s)
+  expect tab.texts(css(".total")) == ["60 points. Your best in Ice storm is 60."]
+}
+
+test "nights in two tabs don't lose each other's best scores" {
+  (ahead, behind, milder) = (begin("Drizzle"), begin("Drizzle"), begin("Freezing rain"))
+  for _ in 0..2 {
+    for tab in [ahead, milder] { drop_on(tab, 0) }
+  }
+
+  drop_on(ahead, 0)
+  drop_on(behind, 0)
+  behind.reload()
+  expect behind.texts(css(".best")) == ["Best: 60", "Best: 30"]
+}
+
 test "a whole night, played to dawn" {
   set_time_limit(3m)
   tab = begin("Drizzle")
