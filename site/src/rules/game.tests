@@ -86,6 +86,12 @@ test "a smaller word costs a visit, until there are none left" {
   expect game.line.spans[3].word == small
 }
 
+test "the crew clears loose ice from a bare root" {
+  var game = game_with(List.filled(5, bare()), :ful)
+  game.line.spans[3].loose.push(:ness)
+  expect game.knock(3) == :crew and game.line.spans[3].load() == 0
+}
+
 test "a piece is replaced if the crew takes the only word that it fits" {
   var game = game_with([built("HAP", [:y]), bare(), bare(), bare(), bare()], :ness)
   _ = game.knock(0)

@@ -15,7 +15,11 @@ pub data Span { word: Word, loose: List<Piece> = [] }
 
 pub fn Span.pieces(self) -> List<Piece> { @word.pieces() + @loose }
 
-pub fn Span.is_bare(self) -> Bool { @word.layers.is_empty() and @loose.is_empty() }
+pub fn Span.is_bare(self) -> Bool {
+  claim result == (@load() == 0)
+
+  @word.layers.is_empty() and @loose.is_empty()
+}
 
 pub fn Span.load(self) -> Int {
   claim result
@@ -74,7 +78,6 @@ spec fn Line.load_at(self, at: Int) -> Int {
 pub fn Line.is_at_risk(self, at: Position, limit: Int) -> Bool {
   claim result == any piece: Piece { @strain(at) + piece.weight() > limit }
 
-  prove Piece.ness.weight() == heaviest_weight
   @strain(at) + heaviest_weight > limit
 }
 
