@@ -35,36 +35,59 @@ scores and the forms that you've built, but not a night that's under way.
   letter, and clears the span.
 - **Full words side by side fall together.** The score is multiplied by how many there are, and each
   extra one earns a crew visit. So it pays to leave a heavy word hanging.
-- **The rain is kind.** If any word can still reach three layers, the piece helps one of them. If
-  the crew takes the only word that the falling piece fits, another piece replaces it.
+- **The rain is kind, when a piece appears.** If any unfinished word can then still reach three
+  layers, the piece helps one of them. A piece stays through a knock so long as it fits some word,
+  and may then help none: the crew may have taken the word that it helped, or a new root may have
+  been hung among dead ends. If the crew takes the only word that it fits, a new piece replaces it.
 - **If nothing fits anywhere,** the rain waits for a span to be cleared. If none can be, the line
   has frozen and the night is lost.
 - **A night is 72 pieces.** At dawn, each spare crew visit scores 250.
 
 ## What's proved
 
-These hold in every game, for calls that return. The claims are in site/src/rules.
+These hold in every game, with any word families. The claims are in site/src/rules and captions.stet.
 
 - **Only listed forms are accepted.** A word is always its bare root or a form that its family
   lists, and so was each step on the way.
-- **Every word peels back** through its layers to its exact root.
-- **A span's load is the sum of the pieces on it,** whether they fit or not. A landing adds the
-  piece's weight to that span's strain, half of it to each neighbor's, and nothing elsewhere.
-- **The falling piece fits at least one word,** when it appears and all the way down.
-- The wire snaps just when some span's strain is past the limit.
-- While the night goes on, a word with three layers can always be knocked off, and costs no visit.
-  Clearing a smaller one costs exactly one, and visits never go below zero.
-- A knock never adds weight, or touches a half-built word on another span.
-- A game that hasn't ended always has a move to make.
+- **Every word peels back** through its layers to its exact root. What comes off each time is that
+  layer's piece, in its own spelling or one that the rules page lists. The only changes to undo are
+  before a suffix: Y to I, a dropped E, a doubled letter, and the LE of USABLY and USABILITY.
+- **A span's load is the sum of the pieces on it,** whether they fit or not. Its strain is that and
+  half of each neighbor's.
+- **The falling piece fits at least one word,** when it appears and all the way down. When it
+  appears, it also helps an unfinished word toward three layers, if any can get there.
+- **A landing** gives the span's word that one layer and keeps its loose ice, or else leaves the word
+  alone and adds the piece to the ice. It changes no other span, and scores as above.
+- **A knock on a full word** is always allowed while the night goes on. It clears just the unbroken
+  row of full words that it's in, and pays the points and visits above. No full word is taken down
+  in any other way.
+- **The crew** comes for any other span that has ice, whenever a visit is left and the night goes on.
+  It clears that span alone, for one visit and no points. Visits never go below zero.
+- A refused knock changes nothing. No knock adds weight, or replaces a piece that still fits.
+- The wire snaps just when some span's strain is past the limit. Dawn comes just when 72 pieces have
+  landed on a whole wire and no full word is left. The line freezes only if nothing fits and no span
+  can be cleared, and a game that hasn't ended always has a move to make.
+- **The rules and the captions never panic,** and a landing or a knock always ends. So that no score
+  can overflow, the build refuses a form of over 40 letters.
+
+The proofs assume that memory doesn't run out. They stop at the rules and the captions, so they don't
+say that the page passes on the player's move, draws what the rules hold, or never panics elsewhere.
 
 ## What's only tested
 
 - That the listed forms are all accepted. The proofs would pass if every piece were refused, so a
   test builds every form in families.txt, and checks that every root can reach three layers.
-- Reading that file, the spelling changes, the scores, which words fall together, and the choice of
-  a helpful piece.
-- The page: its controls, figures, captions, hints, saved records and phone layout. One test plays a
-  whole night. Others read the canvas's pixels for the sag, the falling piece and the blackout.
+- Reading that file, and which change of spelling a word gets.
+- Which words are dead ends. The claims go one piece at a time, and a test checks every listed word
+  against the full words that it leads to.
+- That each word gets pieces equally often, the order of the roots, the clock, the speed of the fall
+  and each weather's figures. A careful and a reckless player each play many whole nights.
+- The page: its controls, figures, captions' wording, hints, saved records and phone layout. Tests
+  play to each of the three endings, and in several tabs at once. Others read the canvas's pixels for
+  the sag, the falling piece and the blackout.
+
+Outside the rules, some things are checked only as the page runs, such as that a deck has five roots
+and that a word can be split into tiles. A test splits every listed word.
 
 No test listens to the sounds or judges the animations. The word lists were written by hand and not
 checked against a dictionary, so they have some rare words, and will lack some real ones.
