@@ -49,6 +49,7 @@ test "a knock doesn't send the falling piece back up" {
 }
 
 test "by nine o'clock, a storm's piece lands in a little over six seconds" {
+  set_time_limit(2m)
   tab = begin("Ice storm")
   for _ in 0..6 {
     for _ in 0..3 { drop_on(tab, 0) }

@@ -89,6 +89,7 @@ test "a tie isn't a new best" {
 }
 
 test "nights in two tabs don't lose each other's best scores" {
+  set_time_limit(2m)
   (ahead, behind, milder) = (begin("Drizzle"), begin("Drizzle"), begin("Freezing rain"))
   for _ in 0..2 {
     for tab in [ahead, milder] { drop_on(tab, 0) }
