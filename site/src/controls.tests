@@ -1,5 +1,5 @@
-import test_tabs { css }
-import ./player { EchoRoots, begin, picture, span_x, words }
+import test_tabs { css, wait }
+import ./player { EchoRoots, begin, drop_on, figures, picture, span_x, steer, words }
 import ./roots { Roots }
 
 with test_tabs, Roots = EchoRoots {}
@@ -11,4 +11,55 @@ test "a finger can drag the piece itself to another span" {
   tab.finger_up()
   expect words(tab) == "DO TRY MAKE PAINT RUN"
   expect picture(tab) == "RE- is falling toward RUN"
+}
+
+// These heights are above and below the wire.
+const heights = [130.0, 400.0]
+
+test "a drag only steers, wherever it starts and ends" {
+  set_time_limit(2m)
+  tab = begin("Drizzle")
+  for at in [0, 0, 0, 1] { drop_on(tab, at) }
+  hanging = ["REREREDO", "RETRY", "MAKE", "PAINT", "RUN"]
+  for y in heights {
+    for from in 0..5 {
+      for to in 0..5 {
+        steer(tab, from)
+        tab.finger_down(css("canvas"), span_x(from), y)
+        tab.finger_move(css("canvas"), span_x(from) + 60.0, y)
+        tab.finger_move(css("canvas"), span_x(to), y)
+        tab.finger_up()
+        expect words(tab) == hanging.join(" ") and figures(tab) == ["70", "6:40 pm", "3"]
+        expect picture(tab) == "RE- is falling toward {hanging[to]}"
+      }
+    }
+  }
+}
+
+test "a tap drops or knocks, even if the finger wobbles" {
+  tab = begin("Drizzle")
+  for expected in ["REMAKE", "REREMAKE", "REREREMAKE", "SET"] {
+    tab.finger_down(css("canvas"), span_x(2), 400)
+    tab.finger_move(css("canvas"), span_x(2) + 4.0, 403)
+    tab.finger_up()
+    expect words(tab) == "DO TRY {expected} PAINT RUN"
+    wait(500ms)
+  }
+}
+
+test "a finger that rests until its piece has landed doesn't drop the next" {
+  tab = begin("Ice storm")
+  tab.finger_down(css("canvas"), span_x(2), 130)
+  wait(8s)
+  tab.finger_up()
+  expect words(tab) == "DO TRY REMAKE PAINT RUN"
+}
+
+test "a tap with another finger doesn't drop the piece that one is holding" {
+  tab = begin("Drizzle")
+  tab.finger_down(css("canvas"), span_x(2), 130)
+  tab.finger_down(css("canvas"), span_x(4), 130, finger: 2)
+  tab.finger_up(finger: 2)
+  tab.finger_up()
+  expect words(tab) == "DO TRY MAKE PAINT RUN"
 }
