@@ -39,6 +39,7 @@ view Page() {
         on.mount={await animate(element)}
         on.pointermove={controls.move_pointer(event)}
         on.pointerdown={controls.press_pointer(event)}
+        on.pointerup={controls.lift_pointer(event)}
       ></canvas>
       <header>
         if session.game is some(game) { <dashboard.Figures game={game}/> }

@@ -1,5 +1,6 @@
 // The keys and the pointer.
 import widgets/shortcuts { Command }
+import ./rules/line { Position }
 import ./session
 import ./stage
 
@@ -30,21 +31,60 @@ pub fn press_key(event: KeyEvent) {
   }
 }
 
-pub fn move_pointer(event: PointerEvent) { session.aim_at(stage.span_under(event.x / event.width)) }
+type Move = drop | knock(Position)
 
-// A mouse has already steered by hovering, so it drops at once. A finger's first tap steers.
+// A finger that has come down where a tap makes a move, after `landed` pieces.
+data Tap { finger: Int, x: F64, y: F64, move: Move, landed: Int }
+
+// A finger that strays by more pixels than this is dragging.
+const wobble = 12.0
+
+var tap: Tap? = none
+
+pub fn move_pointer(event: PointerEvent) {
+  if @tap is some(held) and held.finger == event.id {
+    if (event.x - held.x).hypot(event.y - held.y) <= wobble { return }
+    @tap = none
+  }
+
+  session.aim_at(span_under(event))
+}
+
+// A mouse has already steered by hovering, so it makes its move at once. A finger or a pen may be
+// about to drag, so its move waits until it's lifted.
 pub fn press_pointer(event: PointerEvent) {
+  @tap = none
   if event.button != 0 { return }
-  at = stage.span_under(event.x / event.width)
-  is_below_wire = event.y / event.height * stage.height > stage.wire_y
-  if not session.has_settled {
-    // The second half of a double click mustn't make another move.
-    session.aim_at(at)
-  } else if is_below_wire and session.subject.line.spans[at].word.is_full() {
-    session.knock(at)
-  } else if at == session.aim {
-    session.drop()
+  move = move_under(event) else return session.aim_at(span_under(event))
+  if event.touch or event.pen {
+    @tap = Tap { finger: event.id, x: event.x, y: event.y, move, landed: session.landed }
   } else {
-    session.aim_at(at)
+    make(move)
+  }
+}
+
+pub fn lift_pointer(event: PointerEvent) {
+  held = @tap else return
+  if held.finger != event.id { return }
+  @tap = none
+  if held.landed == session.landed { make(held.move) }
+}
+
+fn span_under(event: PointerEvent) -> Position { stage.span_under(event.x / event.width) }
+
+// Returns none if a press here only steers.
+fn move_under(event: PointerEvent) -> Move? {
+  // The second half of a double click mustn't make another move.
+  if not session.has_settled { return none }
+  at = span_under(event)
+  is_below_wire = event.y / event.height * stage.height > stage.wire_y
+  if is_below_wire and session.subject.line.spans[at].word.is_full() { return :knock(at) }
+  if at == session.aim { :drop } else { none }
+}
+
+fn make(move: Move) {
+  match move {
+    :drop => session.drop()
+    :knock(at) => session.knock(at)
   }
 }

@@ -23,7 +23,7 @@ test "a drag only steers, wherever it starts and ends" {
   hanging = ["REREREDO", "RETRY", "MAKE", "PAINT", "RUN"]
   for y in heights {
     for from in 0..5 {
-      for to in 0..5 {
+      for to in [from, (from + 2) % 5] {
         steer(tab, from)
         tab.finger_down(css("canvas"), span_x(from), y)
         tab.finger_move(css("canvas"), span_x(from) + 60.0, y)

@@ -28,6 +28,7 @@ var last_move = ""
 
 pub live is_under_way = @game is some(game) and game.ending() is none
 pub live is_running = @is_under_way and @sheet is none
+pub live landed = @game?.landed else 0
 
 pub live shows_report =
   not @is_under_way and @sheet is none and @seconds_since_move >= report_delay_seconds
