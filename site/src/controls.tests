@@ -63,3 +63,12 @@ test "a tap with another finger doesn't drop the piece that one is holding" {
   tab.finger_up()
   expect words(tab) == "DO TRY MAKE PAINT RUN"
 }
+
+test "a double click on Resume doesn't drop the piece" {
+  tab = begin("Drizzle")
+  tab.press("right")
+  tab.press("escape")
+  wait(1s)
+  tab.double_click("Resume")
+  expect not tab.is_visible("Resume") and words(tab) == "DO TRY MAKE PAINT RUN"
+}
