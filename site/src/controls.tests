@@ -72,3 +72,26 @@ test "a double click on Resume doesn't drop the piece" {
   tab.double_click("Resume")
   expect not tab.is_visible("Resume") and words(tab) == "DO TRY MAKE PAINT RUN"
 }
+
+test "just after any dialog closes, a click anywhere in the picture only steers" {
+  set_time_limit(2m)
+  (opener, closer) = each(("Pause", "Resume"), ("How to play", "Got it"), ("Word book", "Close"))
+  tab = begin("Drizzle")
+  for _ in 0..3 { drop_on(tab, 0) }
+  tab.click(opener)
+  wait(1s)
+  tab.click(closer)
+  for y in heights {
+    for at in 0..5 {
+      tab.point_at(css("canvas"), span_x(at), y)
+      tab.pointer_down()
+      tab.pointer_up()
+    }
+  }
+
+  expect words(tab) == "REREREDO TRY MAKE PAINT RUN" and figures(tab)[1] == "6:30 pm"
+  wait(500ms)
+  tab.pointer_down()
+  tab.pointer_up()
+  expect words(tab) == "REREREDO TRY MAKE PAINT RERUN"
+}
