@@ -23,17 +23,19 @@ pub var score_to_beat = 0
 pub var scene = Scene()
 
 var fallen_seconds = 0.0
-var seconds_since_move = 0.0
 var last_move = ""
+
+// The time since a move was made or a sheet was closed.
+var quiet_seconds = 0.0
 
 pub live is_under_way = @game is some(game) and game.ending() is none
 pub live is_running = @is_under_way and @sheet is none
 pub live landed = @game?.landed else 0
 
 pub live shows_report =
-  not @is_under_way and @sheet is none and @seconds_since_move >= report_delay_seconds
+  not @is_under_way and @sheet is none and @quiet_seconds >= report_delay_seconds
 
-pub live has_settled = @seconds_since_move >= settling_seconds
+pub live has_settled = @quiet_seconds >= settling_seconds
 pub live caption = (if @game is some(game) { captions.lull(game) } else { none }) else @last_move
 pub live subject = if @game is some(game) { subject_of(game) } else { showcase() }
 
@@ -58,12 +60,12 @@ pub fn start(weather: Weather) {
   @score_to_beat = records.best_score(weather)
   @aim = 2
   @last_move = captions.opening(Window.matches_media("(pointer: coarse)"))
-  @seconds_since_move = 0.0
+  @quiet_seconds = 0.0
   @fallen_seconds = 0.0
 }
 
 pub fn advance(seconds: F64) {
-  @seconds_since_move += seconds
+  @quiet_seconds += seconds
   if @is_running and @game is some(game) and game.falling is not none {
     @fallen_seconds += seconds
     if @fallen_seconds >= game.fall_seconds() { land() }
@@ -115,7 +117,7 @@ pub fn knock(at: Position) {
 
 fn move_to(next: Game) {
   @game = next
-  @seconds_since_move = 0.0
+  @quiet_seconds = 0.0
   records.note_score(next.weather, next.score())
   ending = next.ending() else return
   if ending == :dawn { sound.dawn() } else { sound.blackout() }
@@ -140,7 +142,10 @@ fn show_knock(before: Line, at: Position, done: Knock) {
 
 pub fn open(wanted: Sheet) { @sheet = wanted }
 
-pub fn close_sheet() { @sheet = none }
+pub fn close_sheet() {
+  @sheet = none
+  @quiet_seconds = 0.0
+}
 
 pub fn leave() {
   @game = none
