@@ -95,3 +95,13 @@ test "just after any dialog closes, a click anywhere in the picture only steers"
   tab.pointer_up()
   expect words(tab) == "REREREDO TRY MAKE PAINT RERUN"
 }
+
+test "the game stays paused if Escape is held down" {
+  tab = begin("Ice storm")
+  tab.key_down("escape")
+  wait(500ms)
+  tab.key_repeat("escape")
+  tab.key_up("escape")
+  wait(8s)
+  expect words(tab) == "DO TRY MAKE PAINT RUN" and tab.is_visible("Resume")
+}
