@@ -1,4 +1,4 @@
-import test_tabs { css, wait }
+import test_tabs { BrowserTab, css, wait }
 import ./player { EchoRoots, begin, drop_on, figures, picture, span_x, steer, words }
 import ./roots { Roots }
 
@@ -104,4 +104,46 @@ test "the game stays paused if Escape is held down" {
   tab.key_up("escape")
   wait(8s)
   expect words(tab) == "DO TRY MAKE PAINT RUN" and tab.is_visible("Resume")
+}
+
+// Presses the key, and expects its repeats to change nothing more.
+fn hold(tab: BrowserTab, key: Str) {
+  tab.key_down(key)
+  wait(500ms)
+  pressed_once = tab.screen()
+  for _ in 0..2 {
+    tab.key_repeat(key)
+    expect (key, tab.screen()) == (key, pressed_once)
+  }
+
+  tab.key_up(key)
+}
+
+test "a held key acts once, unless it steers" {
+  command = each(commands.filter(it => it.id is not :left | :right))
+  tab = begin("Drizzle")
+  drop_on(tab, 2)
+  for _ in 0..2 { hold(tab, command.keys) }
+}
+
+test "a held Escape closes a popup in the word book, and not the book too" {
+  tab = begin("Drizzle")
+  tab.click("Word book")
+  tab.click("Columns")
+  hold(tab, "escape")
+  expect tab.is_visible("Search")
+  hold(tab, "escape")
+  expect not tab.is_visible("Search")
+}
+
+test "an Escape that's still held doesn't dismiss the night's report" {
+  tab = begin("Ice storm")
+  for _ in 0..9 { drop_on(tab, 0) }
+  tab.key_down("escape")
+  wait(3s)
+  tab.key_repeat("escape")
+  tab.key_up("escape")
+  expect tab.is_visible("Play again")
+  hold(tab, "escape")
+  expect tab.is_visible("Play Drizzle")
 }
