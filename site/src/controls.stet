@@ -31,6 +31,11 @@ pub fn press_key(event: KeyEvent) {
   }
 }
 
+// A dialog's keys never reach `press_key`, and Escape's repeats would close it.
+pub fn press_key_in_dialog(event: KeyEvent) {
+  if event.repeat and event.key == "Escape" { event.prevent_default() }
+}
+
 type Move = drop | knock(Position)
 
 // A finger that has come down where a tap makes a move, after `landed` pieces.

@@ -2,6 +2,7 @@
 import widgets/dialog { AlertDialog }
 import widgets/tooltips { Tooltips }
 import ../captions
+import ../controls
 import ../rules/game { Ending, Game }
 import ../rules/word { Word }
 import ../session
@@ -16,7 +17,12 @@ table headline(ending: Ending) -> Str {
 pub view Report(game: Game) {
   ending = game.ending() else return
 
-  <AlertDialog class="roomy" aria-label="The night’s report" on.close={session.leave()}>
+  <AlertDialog
+    class="roomy"
+    aria-label="The night’s report"
+    on.close={session.leave()}
+    on.keydown={controls.press_key_in_dialog(event)}
+  >
     <h2 tabindex="-1" autofocus>{headline(ending)}</h2>
     <p>{captions.ending(game, ending)}</p>
     <p class="total">

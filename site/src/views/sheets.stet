@@ -41,7 +41,11 @@ pub view OpenSheet() {
 }
 
 view Pause() {
-  <Dialog aria-label="Paused" on.close={session.close_sheet()}>
+  <Dialog
+    aria-label="Paused"
+    on.close={session.close_sheet()}
+    on.keydown={controls.press_key_in_dialog(event)}
+  >
     <h2>"Paused"</h2>
     <p>"The rain will wait for you."</p>
     <footer>
@@ -52,7 +56,12 @@ view Pause() {
 }
 
 view Help() {
-  <Dialog class="roomy" aria-label="The rules" on.close={session.close_sheet()}>
+  <Dialog
+    class="roomy"
+    aria-label="The rules"
+    on.close={session.close_sheet()}
+    on.keydown={controls.press_key_in_dialog(event)}
+  >
     <h2 tabindex="-1" autofocus>"How to play"</h2>
     <ol>
       <li>

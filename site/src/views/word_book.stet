@@ -2,6 +2,7 @@
 import fields
 import extra/data_table { column }
 import widgets/dialog { Dialog }
+import ../controls
 import ../records
 import ../rules/families
 import ../rules/word { Word, every_form }
@@ -34,7 +35,12 @@ pub view WordBook() {
 
   built_count = @entries.count(entry => records.built.has(entry.word))
 
-  <Dialog class="roomy book" aria-label="The listed words" on.close={session.close_sheet()}>
+  <Dialog
+    class="roomy book"
+    aria-label="The listed words"
+    on.close={session.close_sheet()}
+    on.keydown={controls.press_key_in_dialog(event)}
+  >
     <div class="row">
       <h2>"Word book"</h2>
       <button class="end" on.click={session.close_sheet()}>"Close"</button>
