@@ -101,6 +101,16 @@ test "nights in two tabs don't lose each other's best scores" {
   expect behind.texts(css(".best")) == ["Best: 60", "Best: 30"]
 }
 
+test "a score that another tab has beaten isn't a new best" {
+  set_time_limit(2m)
+  (behind, ahead) = (begin("Ice storm"), begin("Ice storm"))
+  for _ in 0..3 { drop_on(ahead, 0) }
+  ahead.press("up")
+  overload(behind, 0)
+  wait(3s)
+  expect behind.texts(css(".total")) == ["60 points. Your best in Ice storm is 460."]
+}
+
 test "a whole night, played to dawn" {
   set_time_limit(3m)
   tab = begin("Drizzle")
