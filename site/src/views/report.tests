@@ -111,6 +111,24 @@ test "a score that another tab has beaten isn't a new best" {
   expect behind.texts(css(".total")) == ["60 points. Your best in Ice storm is 460."]
 }
 
+// This night scores 10, 30 and then 60 with its first three pieces, and ends on its ninth.
+test "a night is a new best just when it beats what was saved elsewhere, whenever that was" {
+  set_time_limit(2m)
+  (landed, elsewhere) = each((0, 50), (2, 50), (0, 60), (2, 60), (2, 70), (8, 70))
+  tab = begin("Ice storm")
+  for _ in 0..landed { drop_on(tab, 0) }
+  tab.store(:local, "ice-on-the-lines", "\{\"best_scores\": \{\"storm\": {elsewhere}}}")
+  for _ in landed..9 { drop_on(tab, 0) }
+  wait(3s)
+  verdict = if elsewhere < 60 {
+    "60 is your new best in Ice storm."
+  } else {
+    "60 points. Your best in Ice storm is {elsewhere}."
+  }
+
+  expect tab.texts(css(".total")) == [verdict]
+}
+
 test "a whole night, played to dawn" {
   set_time_limit(3m)
   tab = begin("Drizzle")
