@@ -116,6 +116,10 @@ pub fn knock(at: Position) {
 }
 
 fn move_to(next: Game) {
+  // This night's score is saved as it goes, so a higher one is another's, maybe from another tab.
+  best = records.best_score(next.weather)
+  if @game is some(game) and best > game.score() { @score_to_beat = best }
+
   @game = next
   @quiet_seconds = 0.0
   records.note_score(next.weather, next.score())
