@@ -129,6 +129,26 @@ test "a night is a new best just when it beats what was saved elsewhere, wheneve
   expect tab.texts(css(".total")) == [verdict]
 }
 
+// Knocks off a word for each of the first roots, and then snaps the wire.
+fn report_after(knocks: Int) -> BrowserTab {
+  tab = begin("Ice storm")
+  for _ in 0..knocks {
+    for _ in 0..3 { drop_on(tab, 0) }
+    tab.press("up")
+  }
+
+  overload(tab, 0)
+  wait(3s)
+  tab
+}
+
+test "the keys can show how a reported word peels" {
+  tab = report_after(1)
+  tab.press("tab")
+  wait(1s)
+  expect tab.is_visible("REREREDO → REREDO → REDO → DO")
+}
+
 test "a whole night, played to dawn" {
   set_time_limit(3m)
   tab = begin("Drizzle")
