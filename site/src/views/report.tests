@@ -149,6 +149,28 @@ test "the keys can show how a reported word peels" {
   expect tab.is_visible("REREREDO → REREDO → REDO → DO")
 }
 
+test "the keys reach every tooltip that the mouse does, and then Play again" {
+  set_time_limit(2m)
+  tab = report_after(3)
+  var by_mouse = List<Text>(), by_keys = List<Text>()
+  for key in ["tab", "right", "right"] {
+    tab.press(key)
+    wait(1s)
+    by_keys.append(tab.texts(css("[role=tooltip]")))
+  }
+
+  for _ in 0..2 { tab.press("tab") }
+  is_on_play_again = tab.is_focused("Play again")
+  for i in 1..=tab.count(css("[data-tip]")) {
+    tab.hover(css("[data-tip]:nth-child({i})"))
+    wait(1s)
+    by_mouse.append(tab.texts(css("[role=tooltip]")))
+  }
+
+  expect by_mouse.size == 3 and by_keys == by_mouse
+  expect is_on_play_again
+}
+
 test "a whole night, played to dawn" {
   set_time_limit(3m)
   tab = begin("Drizzle")
