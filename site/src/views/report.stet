@@ -1,5 +1,6 @@
 // How the night went.
 import widgets/dialog { AlertDialog }
+import widgets/list_keys
 import widgets/tooltips { Tooltips }
 import ../captions
 import ../controls
@@ -37,18 +38,39 @@ pub view Report(game: Game) {
       <p class="muted">"No word was knocked off. Try building one up to three layers."</p>
     } else {
       <h3>"{game.shed.size.with_noun("word", "words")} knocked off"</h3>
-      <ul class="shed">
-        for i, word in game.shed key i {
-          <li data-tip={captions.peeling(word)}><Tiles word={word}/></li>
-        }
-      </ul>
-      <Tooltips/>
+      <ShedWords words={game.shed}/>
     }
     <footer>
       <button on.click={session.leave()}>"Change the weather"</button>
       <button class="primary" on.click={session.start(game.weather)}>"Play again"</button>
     </footer>
   </AlertDialog>
+}
+
+// The list is one stop for the Tab key, and the arrows go along it.
+view ShedWords(words: List<Word>) {
+  var current: Size = 0
+
+  fn press_key(event: KeyEvent) {
+    move = list_keys.move_for(event.key, :row) else return
+    next = list_keys.item_after(move, @current, words.size, :stop, _ => true) else return
+    event.prevent_default()
+    Window.focus("shed-{next}")
+  }
+
+  <ul class="shed" on.keydown={press_key(event)}>
+    for i, word in words key i {
+      <li
+        id="shed-{i}"
+        tabindex={if i == @current { 0 } else { -1 }}
+        data-tip={captions.peeling(word)}
+        on.focus={@current = i}
+      >
+        <Tiles word={word}/>
+      </li>
+    }
+  </ul>
+  <Tooltips/>
 }
 
 view Tiles(word: Word) {
