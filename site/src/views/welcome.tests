@@ -35,6 +35,13 @@ test "the game and the word book fit a phone, either way up" {
   expect tab.bounding_boxes(css(".gauge button")).all(box => box.y + box.height <= F64(height))
 }
 
+test "the knock buttons fit a small phone on its side" {
+  tab = begin("Drizzle")
+  tab.resize(568, 320)
+  wait(1s)
+  expect tab.bounding_boxes(css(".gauge button")).all(box => box.y + box.height <= 320.0)
+}
+
 test "clicking about at random breaks nothing" {
   set_time_limit(3m)
   tab = begin("Ice storm")
