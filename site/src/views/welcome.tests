@@ -1,7 +1,8 @@
-// These tests use the built-in families, as a player would.
-import test_tabs { css, open_tab, wait }
+// Most of these tests use the built-in families, as a player would.
+import test_tabs { BoundingBox, BrowserTab, css, open_tab, wait }
 import ../player { begin, figures, words }
-import ../rules/families
+import ../roots { Roots }
+import ../rules/families { Family }
 
 with test_tabs
 
@@ -40,6 +41,53 @@ test "the knock buttons fit a small phone on its side" {
   tab.resize(568, 320)
   wait(1s)
   expect tab.bounding_boxes(css(".gauge button")).all(box => box.y + box.height <= 320.0)
+}
+
+// Only RE falls on these roots, and each full word scores 2,000.
+data RichRoots {}
+
+RichRoots is Roots {
+  fn deck(self, _seed: Int) -> List<Family> {
+    root = "O".repeat(34)
+    List.filled(5, Family { root, forms: ["RE{root}", "RERE{root}", "RERERE{root}"] })
+  }
+}
+
+fn is_inside(inner: BoundingBox, outer: BoundingBox) -> Bool {
+  outer.x <= inner.x
+    and outer.y <= inner.y
+    and inner.x + inner.width <= outer.x + outer.width
+    and inner.y + inner.height <= outer.y + outer.height
+}
+
+// The windows in which a button or a figure is off the screen, or a label spills out of its button.
+fn cramped_windows(tab: BrowserTab) -> List<(Int, Int)> {
+  upright = [(320, 568), (360, 640), (390, 700), (768, 1024)]
+  sideways = [(568, 320), (600, 280), (640, 300), (740, 360), (1024, 480)]
+  (upright[..] + sideways).filter(((width, height)) => {
+    tab.resize(width, height)
+    window = BoundingBox { x: 0, y: 0, width: F64(width), height: F64(height) }
+    buttons = tab.bounding_boxes(css("button"))
+    labels = tab.bounding_boxes(css("button > :is(span, strong, small):not(.wide-only)"))
+    not tab.bounding_boxes(css("button, dd")).all(box => is_inside(box, window))
+      or not labels.all(label => buttons.any(button => is_inside(label, button)))
+  })
+}
+
+test "every button and figure fits every window, with a high score" with Roots = RichRoots {} {
+  set_time_limit(3m)
+  tab = begin("Drizzle")
+  for piece in 1..=27 {
+    tab.press("down")
+    if piece % 3 == 0 and piece < 27 { tab.press("up") }
+    wait(500ms)
+  }
+
+  expect figures(tab) == ["16,540", "10:30 pm", "3"]
+  in_play = cramped_windows(tab)
+  tab.reload()
+  expect tab.is_visible("Best: 16,540")
+  expect (in_play, cramped_windows(tab)) == ([], [])
 }
 
 test "clicking about at random breaks nothing" {
