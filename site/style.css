@@ -24,7 +24,7 @@ main.dark {
 
 main {
   display: grid;
-  grid-template: minmax(0, 1fr) 2.5rem 6.75rem / minmax(0, 1fr);
+  grid-template: minmax(0, 1fr) 2.5rem minmax(6.75rem, auto) / minmax(0, 1fr);
   height: 100dvh;
   outline: none;
   background: var(--night);
@@ -61,5 +61,5 @@ td.book-word { color: var(--lamp); font-weight: 700; }
 
 /* A phone on its side has little height to spare. */
 @media (height < 30rem) {
-  main { grid-template-rows: minmax(0, 1fr) 1.4rem 4.5rem; }
+  main { grid-template-rows: minmax(0, 1fr) 1.4rem minmax(4.5rem, auto); }
 }
