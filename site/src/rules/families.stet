@@ -29,6 +29,13 @@ pub fn parse(text: Str) -> List<Family> {
   families
 }
 
+// Whether a listed form is just the piece's letters, put before or after `base`.
+pub spec fn Family.lists_plain_joining(self, base: Str, piece: Piece) -> Bool {
+  letters = piece.letters.bytes
+  joined = if piece.side == :prefix { letters + base.bytes } else { base.bytes + letters }
+  any form in @forms { form.bytes == joined }
+}
+
 // Finds the spelling by which the piece makes a listed form, and returns its layer and that form.
 pub fn Family.join(self, base: Str, piece: Piece) -> (Layer, Text)? {
   claim if result is some((layer, form)) {
@@ -38,7 +45,19 @@ pub fn Family.join(self, base: Str, piece: Piece) -> (Layer, Text)? {
       and layer.peel(form) == base
   }
 
-  for layer in possible_layers(base, piece) {
+  claim if @lists_plain_joining(base, piece) { result is not none }
+
+  spec plain = Layer { piece, written: piece.letters }
+  prove if @lists_plain_joining(base, piece) {
+    plain.attach(base) is some(form) and @forms.has(form)
+  }
+
+  layers = possible_layers(base, piece)
+  for i, layer in layers {
+    invariant if @lists_plain_joining(base, piece) {
+      every earlier in 0..i { layers[earlier] != plain }
+    }
+
     form = layer.attach(base) else continue
     if @forms.has(form) { return (layer, form) }
   }

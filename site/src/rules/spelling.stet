@@ -63,6 +63,7 @@ pub fn Layer.peel(self, form: Str) -> Text? {
 // stress and history, as in FORGETTABLE, LOVABLE and NOTICEABLE, so the word's family decides.
 pub fn possible_layers(base: Str, piece: Piece) -> List<Layer> {
   claim every layer in result { layer.piece == piece and layer.is_well_spelled(base) }
+  claim result.has(Layer { piece, written: piece.letters })
 
   var layers = List<Layer>()
   for written in spellings(piece) {

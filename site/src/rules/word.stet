@@ -45,6 +45,9 @@ pub fn Word.plus(self, piece: Piece) -> Word? {
       and grown.pieces() == @pieces() + [piece]
   }
 
+  // A word with room never refuses a piece that makes a listed form just as it's spelled.
+  claim if @layers.size < 3 and @family.lists_plain_joining(@spelling, piece) { result is not none }
+
   if @is_full() { return none }
   (layer, form) = try @family.join(@spelling, piece)
   Word { family: @family, spelling: form, layers: @layers + [layer] }

@@ -59,3 +59,30 @@ test "a form has the same pieces however it's built" {
     }
   }
 }
+
+// A word's prefixes and its suffixes, each from the root outward.
+fn recipe(pieces: [Piece]) -> (List<Piece>, List<Piece>) {
+  (pieces.filter(it => it.side == :prefix), pieces.filter(it => it.side == :suffix))
+}
+
+// A form such as UNHAPPINESS has two parents, and being buildable from one says nothing of the
+// other.
+test "a piece makes a listed form from each of its listed parents, and fits nothing else" {
+  for family in families.built_in {
+    forms = every_form(family)
+    by_recipe = Map.of(forms, form => (recipe(form.pieces()), form.spelling))
+    expect by_recipe.size == family.forms.size
+    var waiting: List<Word> = [Word(family)]
+    while waiting.pop() is some(next) {
+      for piece in Piece.all {
+        grown = next.plus(piece)
+        var listed = by_recipe.get(recipe(next.pieces() + [piece])) else ""
+
+        // It has the pieces of ENFORCEABLE, but a prefix can't respell a suffix.
+        if (next.spelling, piece) == ("FORCIBLE", :en) { listed = "" }
+        expect (next.spelling, piece, grown?.spelling else "") == (next.spelling, piece, listed)
+        if grown is some(word) { waiting.push(word) }
+      }
+    }
+  }
+}
