@@ -11,6 +11,16 @@ It's written in Stet, whose pages are experimental. It has been tried only in Ch
     stet prove
     stet release        # writes the site to site/dist
 
+## Questions for the owner
+
+- **Should a night outlast a reload?** Today it's lost without a warning, though its score so far and
+  its forms are kept. It could be saved after each move.
+- **Should the crew replace a piece that no longer helps any word?** Today it stays if it fits
+  somewhere, which is all that the brief asks. After about 1 crew visit in 55, that leaves only a dead
+  end or a misfit. A new piece could fall instead.
+- **Is the word list right?** It hasn't been checked against a dictionary. UNAGREEABLE and UNEXPECTING
+  count as misfits, while a piece may fit only a rare word such as REFLEXLY.
+
 ## How to play
 
 | To | Keys | Mouse | Finger |
@@ -20,6 +30,10 @@ It's written in Stet, whose pages are experimental. It has been tried only in Ch
 | Knock off a full word | ↑ | Click it, or its button | Tap it, or its button |
 | Call the crew for a smaller word | ↑ | Click its button | Tap its button |
 | Pause | Esc | The pause button | The pause button |
+
+A tap counts when the finger lifts, and a drag only steers. A held key acts once, unless it steers.
+For 0.3 s after a move or a dialog, a press on the picture only steers. In the night's report, point
+at a word to see how it peels, or use Tab and ← →.
 
 There are three weathers. A drizzle shows what each piece would make, and its wire bears 40 kg.
 Freezing rain has no hints, and 36 kg. An ice storm is faster, with 32 kg and two crew visits in
@@ -49,9 +63,12 @@ These hold in every game, with any word families. The claims are in site/src/rul
 
 - **Only listed forms are accepted.** A word is always its bare root or a form that its family
   lists, and so was each step on the way.
+- **A word with under three layers never refuses a piece** whose own letters, put before or after
+  it, make a listed form.
 - **Every word peels back** through its layers to its exact root. What comes off each time is that
-  layer's piece, in its own spelling or one that the rules page lists. The only changes to undo are
-  before a suffix: Y to I, a dropped E, a doubled letter, and the LE of USABLY and USABILITY.
+  layer's piece, in its own spelling or as IM, IL or IR for IN, EM for EN, IBLE for ABLE, ATION for
+  ION or ATIVE for IVE. The only changes to undo are before a suffix: Y to I, a dropped E, a doubled
+  letter, and the LE of USABLY and USABILITY.
 - **A span's load is the sum of the pieces on it,** whether they fit or not. Its strain is that and
   half of each neighbor's.
 - **The falling piece fits at least one word,** when it appears and all the way down. When it
@@ -75,8 +92,9 @@ say that the page passes on the player's move, draws what the rules hold, or nev
 
 ## What's only tested
 
-- That the listed forms are all accepted. The proofs would pass if every piece were refused, so a
-  test builds every form in families.txt, and checks that every root can reach three layers.
+- That a listed form is accepted when its spelling changes, as in HAPPINESS. The proofs would pass
+  if all of those were refused, so tests build every form in families.txt from each of its parents,
+  and check that every root can reach three layers.
 - Reading that file, and which change of spelling a word gets.
 - Which words are dead ends. The claims go one piece at a time, and a test checks every listed word
   against the full words that it leads to.

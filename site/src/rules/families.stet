@@ -47,6 +47,7 @@ pub fn Family.join(self, base: Str, piece: Piece) -> (Layer, Text)? {
 
   claim if @lists_plain_joining(base, piece) { result is not none }
 
+  // The plain layer is among those that are tried, and the loop can't get past it if it's listed.
   spec plain = Layer { piece, written: piece.letters }
   prove if @lists_plain_joining(base, piece) {
     plain.attach(base) is some(form) and @forms.has(form)
