@@ -11,16 +11,6 @@ It's written in Stet, whose pages are experimental. It has been tried only in Ch
     stet prove
     stet release        # writes the site to site/dist
 
-## Questions for the owner
-
-- **Should a night outlast a reload?** Today it's lost without a warning, though its score so far and
-  its forms are kept. It could be saved after each move.
-- **Should the crew replace a piece that no longer helps any word?** Today it stays if it fits
-  somewhere, which is all that the brief asks. After about 1 crew visit in 55, that leaves only a dead
-  end or a misfit. A new piece could fall instead.
-- **Is the word list right?** It hasn't been checked against a dictionary. UNAGREEABLE and UNEXPECTING
-  count as misfits, while a piece may fit only a rare word such as REFLEXLY.
-
 ## How to play
 
 | To | Keys | Mouse | Finger |
@@ -37,8 +27,33 @@ at a word to see how it peels, or use Tab and ← →.
 
 There are three weathers. A drizzle shows what each piece would make, and its wire bears 40 kg.
 Freezing rain has no hints, and 36 kg. An ice storm is faster, with 32 kg and two crew visits in
-place of three. The word book lists every form that's accepted. The browser remembers your best
-scores and the forms that you've built, but not a night that's under way.
+place of three. The word book lists every form that's accepted, in alphabetical order. The browser
+remembers your best scores and the forms that you've built, but not a night that's under way.
+
+## Gusts
+
+- **When.** In every weather, a gust strikes on the hour from 8 pm to 5 am, just after that hour's
+  piece has landed and scored. The first has a force of 4 kg, and each later one has 2 kg more. Each
+  strikes one span, chosen at random, and never the same span twice running.
+- **The forecast** comes six pieces ahead. It marks the span in the picture, and gives its number
+  from the left, the force and the pieces to go. It belongs to the span, whatever word hangs there.
+- **The strike.** For that moment, the gust adds its force to its span's strain, and half to each
+  neighbor's. If any span is then past the limit, the one under most strain snaps, and the gust does
+  nothing else. Exactly at the limit, a span holds. If the landing snapped the wire, no gust comes.
+- **Riding it out.** If the wire holds, the gust blows the loose ice off its own span, and scores 20
+  times its force for each layer of the word there. The word stays hanging, even if it's full.
+- **Warnings.** Each gauge that the gust will reach shows what its strain would be if it struck now,
+  with a warning sign if that's past the limit. When it's one piece away, the red warning and the
+  drizzle's hint count the wind too.
+- **The report** gives the gusts ridden out and their points. If one snapped the wire, it gives the
+  ice and the wind on the span that broke, which for a neighbor is half the force.
+
+These must always hold:
+
+- Every gust strikes just as it was forecast six pieces earlier, whatever the player does meanwhile.
+  No other wind ever strikes.
+- A span's load is always the sum of the pieces on it, and the wind never changes a word.
+- The wire snaps only when some span is past the limit, from ice alone or with a gust as it strikes.
 
 ## Where the brief was silent
 
@@ -108,7 +123,8 @@ Outside the rules, some things are checked only as the page runs, such as that a
 and that a word can be split into tiles. A test splits every listed word.
 
 No test listens to the sounds or judges the animations. The word lists were written by hand and not
-checked against a dictionary, so they have some rare words, and will lack some real ones.
+checked against a dictionary, so they have some rare words, and lack some real ones. UNAGREEABLE and
+UNEXPECTING count as misfits, while a piece may fit only a rare word such as REFLEXLY.
 
 ## The code
 
