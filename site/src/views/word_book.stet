@@ -31,7 +31,7 @@ pub view WordBook() {
     column("layers", "Layers", filter: true, numeric: true, searchable: false),
     column("built", "Built", filter: true, searchable: false),
   ]
-  live book = data_table.table(@entries, entry => entry.word, @columns)
+  live book = data_table.table(@entries, entry => entry.word, @columns, default_sort: "word")
 
   built_count = @entries.count(entry => records.built.has(entry.word))
 

@@ -1,4 +1,4 @@
-import test_tabs { css, wait }
+import test_tabs { css, open_tab, wait }
 import ../player { PlainRoots, begin, drop_on }
 import ../roots { Roots }
 
@@ -13,10 +13,18 @@ test "the book lists a family, and remembers what was built" with test_tabs, Roo
   wait(1s)
   expect tab.texts(css("tbody tr")) == [
     "FAITHFUL FAITH + FUL 1 Yes",
-    "UNFAITHFUL UN + FAITH + FUL 2 Not yet",
-    "FAITHFULNESS FAITH + FUL + NESS 2 Not yet",
     "FAITHFULLY FAITH + FUL + LY 2 Not yet",
-    "UNFAITHFULNESS UN + FAITH + FUL + NESS 3 Not yet",
+    "FAITHFULNESS FAITH + FUL + NESS 2 Not yet",
+    "UNFAITHFUL UN + FAITH + FUL 2 Not yet",
     "UNFAITHFULLY UN + FAITH + FUL + LY 3 Not yet",
+    "UNFAITHFULNESS UN + FAITH + FUL + NESS 3 Not yet",
   ]
+}
+
+test "the book opens in alphabetical order" with test_tabs {
+  tab = open_tab("/")
+  tab.click("Word book")
+  shown = tab.texts(css("td.book-word"))
+  expect shown[..3] == ["ACCEPTABILITY", "ACCEPTABLE", "ACCEPTABLENESS"]
+  expect shown == families.built_in.flat_map(family => family.forms).sorted()[..shown.size]
 }
