@@ -81,3 +81,12 @@ pub fn ending(night: Game, how: Ending) -> Text {
     :frozen => "At {night.clock()} no word could take a piece, and there was no crew left to call."
   }
 }
+
+// For a night in which no word was knocked off.
+pub fn advice(left_hanging: Line) -> Str {
+  if left_hanging.spans.any(span => span.word.is_full()) {
+    return "Try knocking a full word off sooner."
+  }
+
+  "Try building one up to three layers."
+}

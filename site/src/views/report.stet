@@ -35,7 +35,7 @@ pub view Report(game: Game) {
       }
     </p>
     if game.shed.is_empty() {
-      <p class="muted">"No word was knocked off. Try building one up to three layers."</p>
+      <p class="muted">"No word was knocked off. {captions.advice(game.line)}"</p>
     } else {
       <h3>"{game.shed.size.with_noun("word", "words")} knocked off"</h3>
       <ShedWords words={game.shed}/>

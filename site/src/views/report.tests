@@ -25,6 +25,27 @@ test "a snapped wire ends the night, and nothing can be knocked off after it" {
   expect words(tab) == "DO TRY MAKE PAINT RUN" and figures(tab) == ["0", "6:00 pm", "2"]
 }
 
+// FUL, UN and NESS fall for HELP, and after that only RE.
+data LoneRoot {}
+
+LoneRoot is Roots {
+  fn deck(self, _seed: Int) -> List<Family> {
+    deck_of("help helpful unhelpful unhelpfulness\n\nice\n\nsleet\n\nhail\n\ndo redo")
+  }
+}
+
+test "a full word that was left hanging gets advice to knock it off" with Roots = LoneRoot {} {
+  tab = begin("Ice storm")
+  for at in [0, 0, 0] { drop_on(tab, at) }
+  expect words(tab) == "UNHELPFULNESS ICE SLEET HAIL DO"
+
+  // It's the neighbor that snaps, under loose ice and the full word's drag.
+  for _ in 0..6 { drop_on(tab, 1) }
+  wait(3s)
+  expect tab.is_visible("The wire snapped")
+  expect tab.is_visible("No word was knocked off. Try knocking a full word off sooner.")
+}
+
 // Only the first span's roots take a piece, and each takes just one.
 data BarrenRoots {}
 
