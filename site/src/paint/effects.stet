@@ -1,30 +1,37 @@
 // What each move sets off. An effect's look depends only on its age.
 import browser
 import math { tau }
+import ../rules/line { Line }
 import ../rules/word { Word }
 import ../scene { Scene }
 import ../stage { Point, Stage, cloud_y, road_y, wire_y }
 import ./brush { Pen, glow, mix, noise, phase, spike }
 import ./lettering
+import ./loose_ice { Perch }
 import ./truck
 
 // A word that's knocked off loses a layer this often, in seconds.
 const peel_interval = 0.4
 
-pub fn paint(pen: Pen, on: Stage, scene: Scene) {
+const note_size = 22.0
+const note_rise = 44.0
+
+pub fn paint(pen: Pen, on: Stage, scene: Scene, wire: Line) {
   for effect in scene.effects {
     (hook, age) = (scene.word_point(on, effect.at), effect.age)
+    pile = loose_ice.pile(on, scene, effect.at, wire.spans[effect.at].loose)
+    note = Point { x: hook.x, y: note_y(pile) }
     match effect.kind {
       :landed(points) => {
         paint_streak(pen, hook, age)
         paint_shards(pen, hook, age, if points > 0 { "#e4fcff" } else { "#8d9ab3" })
-        paint_note(pen, hook.x, if points > 0 { "+{points}" } else { "No fit" }, 22, age)
+        paint_note(pen, note, if points > 0 { "+{points}" } else { "No fit" }, note_size, age)
       }
       :shed(word, points) => {
         paint_peeling(pen, on, hook, word, age)
         paint_note(
           pen,
-          hook.x,
+          note,
           "+{points.with_commas()}",
           min(44.0, on.span_width() / 3.6),
           age / 2.0,
@@ -57,12 +64,29 @@ pub fn paint_shards(pen: Pen, from: Point, age: F64, color: Str) {
   }
 }
 
-// It rises from the wire, and has faded by an `age` of 1.
-fn paint_note(pen: Pen, x: F64, text: Str, size: F64, age: F64) {
-  pen.fill_style = "rgb(255 222 150 / {(1.0 - phase(age, 0.55, 1)).to_fixed(3)})"
+// A note starts above the wire and its loose ice. From a tall pile it would run into the next piece
+// and the clouds, so it starts from the road instead.
+fn note_y(pile: [Perch]) -> F64 {
+  if pile.any(perch => perch.row > 4) { return road_y - 24.0 }
+  var top = wire_y
+  for perch in pile { top = min(top, perch.top.y) }
+  top - 10.0
+}
+
+// It rises, and has faded by an `age` of 1.
+fn paint_note(pen: Pen, from: Point, text: Str, size: F64, age: F64) {
+  pen.save()
+  pen.global_alpha = 1.0 - phase(age, 0.55, 1)
   pen.font = "800 {size.to_fixed(1)}px system-ui, sans-serif"
   pen.text_align = :center
-  pen.fill_text(text, x, wire_y - 10.0 - 44.0 * age)
+
+  // The dark edge keeps it readable in front of the town's windows.
+  pen.stroke_style = "#0b1126"
+  pen.line_width = 4
+  pen.stroke_text(text, from.x, from.y - note_rise * age)
+  pen.fill_style = "#ffde96"
+  pen.fill_text(text, from.x, from.y - note_rise * age)
+  pen.restore()
 }
 
 // As the word falls, it's peeled back to its root.

@@ -19,7 +19,7 @@ pub fn paint(pen: Pen, scene: Scene, subject: Subject) {
   sky.paint_rain(pen, on, scene.time, 1.0 - phase(scene.progress, 0.96, 1))
   if subject.aim is not none { falling.paint_beam(pen, on, scene) }
   wires.paint(pen, on, scene, subject)
-  effects.paint(pen, on, scene)
+  effects.paint(pen, on, scene, subject.line)
   sky.paint_clouds(pen, on, scene.time)
   if subject.falling is some(piece) and subject.aim is some(aim) {
     falling.paint_piece(pen, on, scene, piece, aim)

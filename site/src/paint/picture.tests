@@ -73,6 +73,25 @@ test "only a piece that didn't fit is drawn on top of the wire" {
   expect find_y(tab, span_x(0) + 10.0, 310, 355, is_gray) is not none
 }
 
+test "on a phone, No fit is drawn above a stack of loose ice" {
+  tab = begin("Drizzle")
+  for _ in 0..6 { drop_on(tab, 2) }
+  tab.resize(390, 700)
+  wait(3s)
+  tab.press("down")
+  wait(250ms)
+  stack_top = find_y(tab, 203, 150, 330, is_gray) else panic("there's no stack")
+  has_note = List
+    .filled_by(8, i => 176.0 + 5.0 * F64(i))
+    .map(
+      x => (
+        find_y(tab, x, stack_top - 40, stack_top, is_amber) is not none,
+        find_y(tab, x, stack_top, stack_top + 60, is_amber) is not none,
+      )
+    )
+  expect has_note.any(((above, _)) => above) and not has_note.any(((_, over)) => over)
+}
+
 test "a gauge's bar shows its load and its drag to scale" {
   tab = begin("Drizzle")
   for at in [0, 0, 1] { drop_on(tab, at) }

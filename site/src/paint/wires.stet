@@ -3,10 +3,10 @@ import browser
 import ../rules/line { Position, Span, positions, span_count }
 import ../scene { Scene, Subject }
 import ../stage { Point, Stage, road_y }
-import ../tiles { Tile }
 import ./brush { Pen, glow, mix, noise, phase, rounded_box, spike, stroke_through }
 import ./effects
 import ./lettering
+import ./loose_ice
 
 const segments = 20
 
@@ -24,7 +24,7 @@ pub fn paint(pen: Pen, on: Stage, scene: Scene, subject: Subject) {
     wire = List.filled_by(segments + 1, i => scene.wire_point(on, at, F64(i) / F64(segments)))
     paint_hanging_word(pen, on, scene, at, span)
     paint_wire(pen, wire, span.load(), subject.line.is_at_risk(at, subject.limit), scene.time)
-    paint_loose_ice(pen, on, scene, at, span)
+    loose_ice.paint(pen, loose_ice.pile(on, scene, at, span.loose))
   }
 
   for pole in 0..=span_count { paint_insulator(pen, scene.pole_top(on, pole)) }
@@ -80,21 +80,6 @@ fn paint_hanging_word(pen: Pen, on: Stage, scene: Scene, at: Position, span: Spa
 
   lettering.paint_word(pen, span.word, on.span_width())
   pen.restore()
-}
-
-// Loose pieces sit on top of the wire, and pile up when a row is full.
-fn paint_loose_ice(pen: Pen, on: Stage, scene: Scene, at: Position, span: Span) {
-  places: List<F64> = if on.span_width() < 170.0 { [0.5] } else { [0.5, 0.3, 0.7] }
-  for i, piece in span.loose {
-    along = places[i % places.size]
-    (point, ahead) = (scene.wire_point(on, at, along), scene.wire_point(on, at, along + 0.01))
-    placed = Tile { letters: piece.letters, kind: :loose }.place(15)
-    pen.save()
-    pen.translate(point.x, point.y - placed.height * F64(1 + i / places.size))
-    pen.rotate((ahead.y - point.y).atan2(ahead.x - point.x) + mix(-0.12, 0.12, noise(i, at)))
-    lettering.paint_tile(pen, placed)
-    pen.restore()
-  }
 }
 
 // The word crashes to the road, and the two halves of the wire swing down, spitting sparks.
