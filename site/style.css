@@ -7,6 +7,7 @@
   --night: #0b1126;
   --mist: #a3b5d9;
   --lamp: #ffd68a;
+  --wind: #a5f3d5;
   background: var(--night);
 }
 

@@ -6,11 +6,13 @@ import ./roots { Roots, ShuffledRoots }
 import ./session
 import ./views/dashboard
 import ./views/hint
+import ./views/outlook
 import ./views/report
 import ./views/sheets
 import ./views/welcome
+import ./winds { RandomWinds, Winds }
 
-with Roots = ShuffledRoots {}
+with Roots = ShuffledRoots {}, Winds = RandomWinds {}
 
 fn animate(canvas: HTMLCanvasElement) {
   pen = canvas.get_context("2d") else return
@@ -49,6 +51,7 @@ view Page() {
       if session.is_under_way and session.game is some(game) and game.weather.has_hints {
         <hint.Hint game={game} at={session.aim}/>
       }
+      if session.game is some(game) { <outlook.Outlook game={game}/> }
     </div>
     <p class="caption" role="status">
       if session.game is none { "Choose tonight’s weather." } else { "{session.caption}" }

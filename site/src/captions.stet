@@ -1,9 +1,10 @@
-// The sentence under the picture, which says what the last move did.
+// The sentences under the picture, which say what the last move did and what the wind will do.
 must not panic
 
 import ./rules/game { Ending, Game, Knock, pieces_per_night, points_per_spare_visit }
 import ./rules/line { Line, Position }
 import ./rules/pieces { Piece }
+import ./rules/wind
 import ./rules/word { Word }
 
 pub fn opening(has_touch_screen: Bool) -> Text {
@@ -54,6 +55,17 @@ pub fn knock(before: Line, at: Position, done: Knock) -> Text {
 }
 
 pub fn peeling(word: Word) -> Text { word.peelings().map(it => it.spelling).join(" → ") }
+
+// Spans are numbered from 1, at the left.
+pub fn outlook(night: Game) -> Text? {
+  if night.forecast() is some(coming) {
+    away = coming.pieces_away.with_noun("piece", "pieces")
+    return "Gust of {coming.gust.force} kg on span {coming.gust.at + 1}, in {away}"
+  }
+
+  if night.ending() is none and wind.has_dropped(night.landed) { return "The wind has dropped." }
+  none
+}
 
 // If nothing is falling, this says why.
 pub fn lull(night: Game) -> Text? {

@@ -2,13 +2,22 @@
 import test_tabs { BrowserTab, css, open_tab, wait }
 import ./roots { Roots }
 import ./rules/families { Family }
-import ./rules/samples { plain_deck }
+import ./rules/samples { plain_deck, plain_track }
+import ./rules/wind { Track }
+import ./winds { Winds }
 
 // The line starts as HELP, LAW, FAITH, GRACE and TRUTH, and EVENT, THANK and MIND come next.
 pub data PlainRoots {}
 
 pub PlainRoots is Roots {
   fn deck(self, _seed: Int) -> List<Family> { plain_deck() }
+}
+
+// The first five gusts go along the line from the left.
+pub data PlainWinds {}
+
+pub PlainWinds is Winds {
+  fn track(self, _seed: Int) -> Track { plain_track() }
 }
 
 pub fn begin(weather: Str) -> BrowserTab {

@@ -7,6 +7,7 @@ import ./rules/line { Line, Position, span_count }
 import ./rules/weather { Weather }
 import ./scene { Falling, Scene, Subject, showcase }
 import ./sound
+import ./winds { Winds }
 
 // A new piece can't be dropped for this long, since the press was probably meant for the last one.
 const settling_seconds = 0.3
@@ -55,8 +56,10 @@ fn subject_of(night: Game) -> Subject {
   }
 }
 
+fn new_seed() -> Int { Random.below(1 << 40) }
+
 pub fn start(weather: Weather) {
-  @game = Game(weather, Roots.deck(Random.below(1 << 40)), Random.below(1 << 40))
+  @game = Game(weather, Roots.deck(new_seed()), Winds.track(new_seed()), new_seed())
   @score_to_beat = records.best_score(weather)
   @aim = 2
   @last_move = captions.opening(Window.matches_media("(pointer: coarse)"))

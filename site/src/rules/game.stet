@@ -7,6 +7,7 @@ import ./families { Family, longest_form }
 import ./line { Line, Position, Row, Span, positions, span_count }
 import ./pieces { Piece }
 import ./weather { Weather }
+import ./wind { Forecast, Track }
 import ./word { Word }
 
 // The night runs from 6 pm to 6 am, and a piece lands every ten minutes.
@@ -30,6 +31,7 @@ pub type Game {
   pub readonly shed: List<Word> = [],
   points: Int = 0,
   deck: Deck,
+  track: Track,
   next_root: Int = span_count,
   rng: Rng,
 }
@@ -45,7 +47,7 @@ pub type Game {
   claim 0 <= @crew_visits <= @weather.crew_visits + @shed.size
   claim 0 <= @points <= 30 * @landed + 50 * longest_form * span_count * @shed.size
 
-pub fn Game.new(weather: Weather, deck: Deck, seed: Int) -> Game {
+pub fn Game.new(weather: Weather, deck: Deck, track: Track, seed: Int) -> Game {
   claim result.weather == weather and result.crew_visits == weather.crew_visits
   claim result.landed == 0 and result.points == 0 and result.shed.is_empty()
   claim every at in 0..span_count {
@@ -57,7 +59,7 @@ pub fn Game.new(weather: Weather, deck: Deck, seed: Int) -> Game {
   var rng = random.new(seed)
   wire = Line { spans: deck[..span_count].map(family => Span { word: Word(family) }) }
   falling = cloud.next_piece(wire, edit rng)
-  Game { weather, line: wire, falling, crew_visits: weather.crew_visits, deck, rng }
+  Game { weather, line: wire, falling, crew_visits: weather.crew_visits, deck, track, rng }
 }
 
 pub fn Game.score(self) -> Int {
@@ -113,6 +115,11 @@ pub fn Game.ending(self) -> Ending? {
   if @landed == pieces_per_night { return :dawn }
   if @crew_visits > 0 and @line.spans.any(span => not span.is_bare()) { return none }
   :frozen
+}
+
+// The gust that's on its way, for as long as the night goes on.
+pub fn Game.forecast(self) -> Forecast? {
+  if @ending() is none { @track.forecast(@landed) } else { none }
 }
 
 pub data Landing { piece: Piece, fits: Bool, points: Int }

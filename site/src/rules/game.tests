@@ -1,4 +1,4 @@
-import ./samples { built, line_of, plain_deck }
+import ./samples { built, line_of, plain_deck, plain_track }
 
 // It's a game in which every piece so far has joined one of these words.
 fn game_with(words: [Word], falling: Piece?) -> Game {
@@ -11,7 +11,7 @@ fn game_with(words: [Word], falling: Piece?) -> Game {
 
   if not fits { panic("no game could come to this") }
   landed = words.sum(it => it.layers.size)
-  Game { ..Game(:rain, plain_deck(), 1), line: wire, falling, landed }
+  Game { ..Game(:rain, plain_deck(), plain_track(), 1), line: wire, falling, landed }
 }
 
 fn bare() -> Word { built("LAW", []) }
@@ -134,7 +134,7 @@ test "dawn waits for the last full word, and pays for spare visits" {
 test "a careful player sees the dawn" (seed: u16) {
   var rng = random.new(seed), deck = families.built_in
   rng.shuffle(edit deck)
-  var game = Game(:drizzle, deck, seed)
+  var game = Game(:drizzle, deck, wind.random_track(rng.below(1 << 40)), seed)
   while game.ending() is none {
     piece = game.falling else panic("the rain stopped")
     at = positions().first_where(it => game.line.spans[it].word.is_helped_by(piece))
@@ -150,7 +150,8 @@ test "a careful player sees the dawn" (seed: u16) {
 test "a reckless player's night ends, and the books balance" (weather: Weather, seed: u16) {
   var rng = random.new(seed), deck = families.built_in
   rng.shuffle(edit deck)
-  var game = Game(weather, deck, seed), hung = deck[..5].map(family => family.root)
+  var game = Game(weather, deck, wind.random_track(rng.below(1 << 40)), seed)
+  var hung = deck[..5].map(family => family.root)
   var drawn = 5, score = 0, visits = Int(weather.crew_visits), fallen = List.filled(5, 0)
   while game.ending() is none {
     (before, at) = (game.line.spans, rng.below(5))
@@ -188,7 +189,7 @@ test "each weather has the wire and the crew that README.md gives it" {
 }
 
 test "pieces fall faster as the night goes on" {
-  dusk = Game(:rain, plain_deck(), 1)
+  dusk = Game(:rain, plain_deck(), plain_track(), 1)
   expect dusk.fall_seconds() == 12.0
   expect Game { ..dusk, landed: 36 }.fall_seconds() == 9.0
 }

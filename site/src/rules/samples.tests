@@ -2,6 +2,7 @@
 import ./families { Family }
 import ./line { Line, Span }
 import ./pieces { Piece }
+import ./wind { Track }
 import ./word { Word }
 
 pub fn family_of(root: Str) -> Family {
@@ -23,6 +24,9 @@ pub fn plain_deck() -> List<Family> {
     forms: ["{root}FUL", "UN{root}FUL", "UN{root}FULNESS"],
   })
 }
+
+// The gusts at midnight, 2, 4 and 5 am are for the fifth, third, first and third spans.
+pub fn plain_track() -> Track { Track { spans: [0, 1, 2, 3, 4, 3, 2, 1, 0, 2] } }
 
 pub fn deck_of(listing: Str) -> List<Family> {
   families.parse(listing) catch _ { panic("a form is too long") }

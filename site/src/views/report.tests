@@ -198,6 +198,11 @@ test "a whole night, played to dawn" {
   dusk_sky = tab.color_at(css("canvas"), 1000, 200)
   for round in 0..24 {
     for _ in 0..3 { drop_on(tab, 0) }
+    if round == 20 { expect tab.has_text(css(".outlook"), "Gust of 22 kg") }
+    if round >= 21 {
+      expect tab.texts(css(".outlook")) == ["The wind has dropped."]
+    }
+
     if round == 23 {
       expect caption(tab) == "The rain has stopped. Knock off what’s ready to end the night."
     }

@@ -1,0 +1,65 @@
+// The night's gusts: when and where they strike, and how hard. Forces are in kilograms.
+must not panic
+
+import random
+import ./line { Position, span_count }
+
+// One strikes on each hour from 8 pm to 5 am, and is forecast as the hour before it begins.
+pub const gusts_per_night = 10
+const pieces_per_hour = 6
+
+const first_force = 4
+const force_added_hourly = 2
+
+pub type Force = Int where 4 <= it <= 22 and it % 2 == 0
+
+pub data Gust { at: Position, force: Force }
+
+// The span that each of a night's gusts strikes. It's drawn at dusk, so no move can change it.
+pub data Track { spans: List<Position> }
+  where spans.size == gusts_per_night and always_moves_on(spans)
+
+fn always_moves_on(spans: [Position]) -> Bool {
+  claim result == every i in 1..spans.size { spans[i] != spans[i - 1] }
+
+  for i in 1..spans.size {
+    if spans[i] == spans[i - 1] { return false }
+  }
+
+  true
+}
+
+pub fn random_track(seed: Int) -> Track {
+  var rng = random.new(seed)
+  var spans: List<Position> = [rng.below(span_count)]
+  for last in 0..gusts_per_night - 1 {
+    // Going round by one to four spans reaches each of the others equally often.
+    spans.push((spans[last] + rng.between(1, span_count - 1)) % span_count)
+  }
+
+  Track { spans }
+}
+
+pub data Forecast { gust: Gust, pieces_away: Int } where 1 <= pieces_away <= pieces_per_hour
+
+// The gust that's on its way once this many pieces have landed.
+pub fn Track.forecast(self, landed: Size) -> Forecast? {
+  claim (result is not none) == (6 <= landed < 66)
+  claim if result is some(coming) {
+    (landed + coming.pieces_away) % 6 == 0
+      and coming.gust.force == 4 + 2 * ((landed + coming.pieces_away - 12) / 6)
+      and coming.gust.at == @spans[(landed + coming.pieces_away - 12) / 6]
+  }
+
+  gusts_before = landed / pieces_per_hour - 1
+  if not (0 <= gusts_before < gusts_per_night) { return none }
+  gust = Gust { at: @spans[gusts_before], force: first_force + force_added_hourly * gusts_before }
+  Forecast { gust, pieces_away: pieces_per_hour - landed % pieces_per_hour }
+}
+
+// Whether the last gust is over once this many pieces have landed.
+pub fn has_dropped(landed: Int) -> Bool {
+  claim result == (landed >= 66)
+
+  landed / pieces_per_hour > gusts_per_night
+}
