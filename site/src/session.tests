@@ -1,9 +1,12 @@
 import test_tabs { css, wait }
-import ./player { EchoRoots, begin, caption, drop_on, figures, knock_button, span_x, words }
+import ./player {
+  EchoRoots, PlainWinds, begin, caption, drop_on, figures, knock_button, span_x, words,
+}
 import ./rules/families { Family }
 import ./rules/samples { deck_of }
+import ./winds { Winds }
 
-with test_tabs, Roots = EchoRoots {}
+with test_tabs, Roots = EchoRoots {}, Winds = PlainWinds {}
 
 test "a row of full words pays what its button promised" {
   tab = begin("Drizzle")
@@ -79,7 +82,9 @@ test "the rain waits while no word has room" {
   for i in 0..15 { drop_on(tab, i % 5) }
   drop_on(tab, 0)
   expect caption(tab) == "No word can take another piece. Clear a span to go on."
-  expect figures(tab) == ["300", "8:30 pm", "3"]
+
+  // The layers score 300, and the first gust 240.
+  expect figures(tab) == ["540", "8:30 pm", "3"]
   tab.press("up")
   expect player.picture(tab) == "RE- is falling toward SET"
 }

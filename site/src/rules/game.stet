@@ -7,7 +7,7 @@ import ./families { Family, longest_form }
 import ./line { Line, Position, Row, Span, positions, span_count }
 import ./pieces { Piece }
 import ./weather { Weather }
-import ./wind { Forecast, Track }
+import ./wind { Forecast, Gust, Strike, Track }
 import ./word { Word }
 
 // The night runs from 6 pm to 6 am, and a piece lands every ten minutes.
@@ -29,6 +29,11 @@ pub type Game {
   pub readonly crew_visits: Int,
   // The full words that have been knocked off, in order.
   pub readonly shed: List<Word> = [],
+  pub readonly gusts_ridden_out: Int = 0,
+  // The part of the score that came from them.
+  pub readonly gust_points: Int = 0,
+  // The gust that snapped the wire, if one did.
+  fatal_gust: Gust? = none,
   points: Int = 0,
   deck: Deck,
   track: Track,
@@ -45,7 +50,9 @@ pub type Game {
   // No layer is paid for twice, so a night's visits and points can't be run up without end.
   claim 3 * @shed.size + @line.layer_count() <= @landed
   claim 0 <= @crew_visits <= @weather.crew_visits + @shed.size
-  claim 0 <= @points <= 30 * @landed + 50 * longest_form * span_count * @shed.size
+  claim 0 <= 6 * @gusts_ridden_out <= @landed
+    and 0 <= @gust_points <= 20 * 22 * 3 * @gusts_ridden_out
+  claim 0 <= @points - @gust_points <= 30 * @landed + 50 * longest_form * span_count * @shed.size
 
 pub fn Game.new(weather: Weather, deck: Deck, track: Track, seed: Int) -> Game {
   claim result.weather == weather and result.crew_visits == weather.crew_visits
@@ -80,15 +87,26 @@ pub fn Game.clock(self) -> Text {
   "{hour}:{(minutes % 60).zero_pad(2)} {if minutes < 12 * 60 { "am" } else { "pm" }}"
 }
 
+// The wind pulls on a span only as it strikes, so this is 0 unless the night ended at that moment.
+pub fn Game.wind_on(self, at: Position) -> Int {
+  if @fatal_gust is some(gust) { gust.push(at) } else { 0 }
+}
+
+pub fn Game.strain(self, at: Position) -> Int {
+  claim result == @line.strain(at) + @wind_on(at)
+
+  @line.strain(at) + @wind_on(at)
+}
+
 // If several spans are past the limit, the one under most strain gives way.
 pub fn Game.snapped_span(self) -> Position? {
-  claim (result is none) == every at in 0..span_count { @line.strain(at) <= @weather.limit }
-  claim if result is some(at) { @line.strain(at) > @weather.limit }
+  claim (result is none) == every at in 0..span_count { @strain(at) <= @weather.limit }
+  claim if result is some(at) { @strain(at) > @weather.limit }
   claim if result is some(at) {
-    every other in 0..span_count { @line.strain(other) <= @line.strain(at) }
+    every other in 0..span_count { @strain(other) <= @strain(at) }
   }
 
-  positions().filter(at => @line.strain(at) > @weather.limit).max_by(at => @line.strain(at))
+  positions().filter(at => @strain(at) > @weather.limit).max_by(at => @strain(at))
 }
 
 // The line is :frozen when no word can take a piece, and none can be taken down.
@@ -122,9 +140,17 @@ pub fn Game.forecast(self) -> Forecast? {
   if @ending() is none { @track.forecast(@landed) } else { none }
 }
 
-pub data Landing { piece: Piece, fits: Bool, points: Int }
+// The gust that the next landing will bring.
+fn Game.imminent_gust(self) -> Gust? {
+  coming = try @forecast()
+  if coming.pieces_away == 1 { coming.gust } else { none }
+}
 
-// Lands the falling piece on a span, and starts the next. Returns none if there's none to land.
+// `points` and `line` are as the piece left them, before any gust struck.
+pub data Landing { piece: Piece, fits: Bool, points: Int, line: Line, strike: Strike? }
+
+// Lands the falling piece on a span, lets any gust that's due strike, and starts the next piece.
+// Returns none if there's none to land.
 pub fn Game.land(edit self, at: Position) -> Landing? {
   claim terminates
   claim (result is none) == (old @falling is none or old @ending() is not none)
@@ -135,21 +161,23 @@ pub fn Game.land(edit self, at: Position) -> Landing? {
 
   claim if result is some(landing) {
     landing.piece == old @falling
-      and @line.spans[at].load() == old @line.spans[at].load() + landing.piece.weight()
+      and landing.line.spans[at].load() == old @line.spans[at].load() + landing.piece.weight()
   }
 
   claim if result is some(landing) {
-    @line.spans[at].has_received((old @line).spans[at], landing.piece)
+    landing.line.spans[at].has_received((old @line).spans[at], landing.piece)
   }
 
-  claim every other in 0..span_count {
-    other == at or @line.spans[other] == (old @line).spans[other]
+  claim if result is some(landing) {
+    every other in 0..span_count {
+      other == at or landing.line.spans[other] == (old @line).spans[other]
+    }
   }
 
   // The three layers score 10, 20 and 30, and loose ice scores nothing.
   claim if result is some(landing) {
     landing.points == (if landing.fits { 10 * @line.spans[at].word.layers.size } else { 0 })
-      and @points == old @points + landing.points
+      and @points == old @points + landing.points + (landing.strike?.points else 0)
       and @landed == old @landed + 1
   }
 
@@ -159,12 +187,25 @@ pub fn Game.land(edit self, at: Position) -> Landing? {
 
   if @ending() is not none { return none }
   piece = try @falling
+  due = @imminent_gust()
   fits = @line.receive(at, piece)
   points = if fits { points_per_layer * @line.spans[at].word.layers.size } else { 0 }
   @points += points
   @landed += 1
+
+  iced = copy @line
+  bears_ice = positions().all(other => iced.strain(other) <= @weather.limit)
+  var strike: Strike? = none
+  if bears_ice and due is some(gust) {
+    struck = gust.strike(edit @line, @weather.limit)
+    if struck.is_ridden_out { @gusts_ridden_out += 1 } else { @fatal_gust = gust }
+    @gust_points += struck.points
+    @points += struck.points
+    strike = struck
+  }
+
   @falling = if @landed < pieces_per_night { cloud.next_piece(@line, edit @rng) } else { none }
-  Landing { piece, fits, points }
+  Landing { piece, fits, points, line: iced, strike }
 }
 
 // What knocking a span does. The last two are refusals.

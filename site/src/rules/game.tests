@@ -23,7 +23,8 @@ test "each layer scores more than the last, and a misfit scores nothing" {
   words = [bare(), built("HAP", [:y]), built("HAP", [:y, :un]), bare(), bare()]
   (at, fits, points) = each((0, false, 0), (1, true, 20), (2, true, 30))
   var game = game_with(words, :ness)
-  expect game.land(at) == Landing { piece: :ness, fits, points }
+  landing = game.land(at)
+  expect landing == Landing { piece: :ness, fits, points, line: game.line, strike: none }
   expect game.score() == points and game.landed == 3 + 1
 }
 
@@ -129,59 +130,218 @@ test "dawn waits for the last full word, and pays for spare visits" {
   expect game.ending() == :dawn and game.score() == 30 + 650 + 3 * 250
 }
 
-// This player sheds each word at once, and steers each piece to a word that it helps. On a
-// weaker wire they'd have to watch the strain as well.
-test "a careful player sees the dawn" (seed: u16) {
-  var rng = random.new(seed), deck = families.built_in
-  rng.shuffle(edit deck)
-  var game = Game(:drizzle, deck, wind.random_track(rng.below(1 << 40)), seed)
-  while game.ending() is none {
-    piece = game.falling else panic("the rain stopped")
-    at = positions().first_where(it => game.line.spans[it].word.is_helped_by(piece))
-      else panic("the piece helps no word")
-    _ = game.land(at)
-    if game.line.spans[at].word.is_full() { _ = game.knock(at) }
-  }
-
-  expect game.ending() == :dawn
+// The game just before the gust that comes with this piece of the night.
+pub fn before_gust(weather: Weather, number: Int, spans: List<Span>, falling: Piece) -> Game {
+  dusk = Game(weather, plain_deck(), plain_track(), 1)
+  Game { ..dusk, line: Line { spans }, falling, landed: number - 1 }
 }
 
-// This player drops and knocks anywhere, so their nights end badly in all sorts of ways.
-test "a reckless player's night ends, and the books balance" (weather: Weather, seed: u16) {
-  var rng = random.new(seed), deck = families.built_in
+pub fn span_of(root: Str, added: List<Piece> = [], loose: List<Piece> = []) -> Span {
+  Span { word: built(root, added), loose }
+}
+
+// Dropping FUL on GRACE brings 16 kg down on UNFAITHFUL and its loose piece.
+pub fn before_two_am(loose: Piece) -> Game {
+  faith = span_of("FAITH", [:ful, :un], [loose])
+  spans = [span_of("HELP"), span_of("LAW", [:ful]), faith, span_of("GRACE"), span_of("TRUTH")]
+  before_gust(:rain, 48, spans, :ful)
+}
+
+// UN is falling, and 20 kg is about to strike HELP.
+pub fn before_four_am() -> Game {
+  (law, faith) = (span_of("LAW", [:ful, :un, :ness]), span_of("FAITH", [:ful]))
+  before_gust(:storm, 60, [span_of("HELP"), law, faith, span_of("GRACE"), span_of("TRUTH")], :un)
+}
+
+fn strains(game: Game) -> List<Int> { positions().map(at => game.strain(at)) }
+
+test "a span at its limit rides out a gust, which takes its loose ice and pays for its layers" {
+  var game = before_two_am(:re)
+  landing = game.land(3) else panic("nothing landed")
+  gust = Gust { at: 2, force: 16 }
+  expect landing.line.spans.map(span => span.load()) == [0, 6, 14, 6, 0]
+  expect landing.strike == Strike { gust, is_ridden_out: true, blown: [:re], points: 640 }
+  expect strains(game) == [3, 11, 16, 11, 3] and game.ending() is none
+  expect (game.score(), game.gusts_ridden_out, game.gust_points) == (650, 1, 640)
+}
+
+test "a gust that snaps the wire does nothing else" {
+  var game = before_two_am(:dis)
+  _ = game.land(3)
+  expect game.ending() == :snapped(2) and (game.line.strain(2), game.wind_on(2)) == (22, 16)
+  expect game.line.spans[2].loose == [:dis] and game.forecast() is none
+  expect (game.score(), game.gusts_ridden_out, game.gust_points) == (10, 0, 0)
+  expect game.knock(2) == :nothing_to_do and game.land(0) is none
+}
+
+test "a gust can snap a neighbor, unless its word is knocked off in time" {
+  var left_hanging = before_four_am(), knocked = before_four_am()
+  _ = left_hanging.land(2)
+  expect strains(left_hanging)[..2] == [29, 33] and left_hanging.ending() == :snapped(1)
+
+  _ = knocked.knock(1)
+  _ = knocked.land(2)
+  expect knocked.ending() is none and (knocked.gusts_ridden_out, knocked.gust_points) == (1, 0)
+}
+
+test "the span that snaps is the one under most strain with the wind, and the first of a tie" {
+  // The gust is for the first span, and the second always bears more ice.
+  (first, second, expected, snapped) = each(
+    (Piece.re, Piece.re, [33, 33], 0),
+    (Piece.dis, Piece.re, [35, 34], 0),
+    (Piece.re, Piece.ness, [35, 37], 1),
+  )
+  spans = [
+    span_of("HELP", loose: [first]),
+    span_of("LAW", [:ful, :un], [second, :re]),
+    span_of("FAITH"),
+    span_of("GRACE"),
+    span_of("TRUTH"),
+  ]
+  var game = before_gust(:storm, 60, spans, :ful)
+  _ = game.land(2)
+  expect strains(game)[..2] == expected and game.ending() == :snapped(snapped)
+}
+
+test "a gust pays for the layer that has just landed, and leaves a full word and other spans' ice" {
+  (grace, truth) = (span_of("GRACE", loose: [:ly]), span_of("TRUTH", [:ful, :un]))
+  spans = [span_of("HELP"), span_of("LAW"), span_of("FAITH"), grace, truth]
+  var game = before_gust(:drizzle, 36, spans, :ness)
+  landing = game.land(4) else panic("nothing landed")
+  expect (landing.points, landing.strike?.points, game.score()) == (30, some(720), 750)
+  expect game.line.spans[3] == grace and game.line.spans[4].word.spelling == "UNTRUTHFULNESS"
+  expect game.knock(4) == :shed([4], 700)
+}
+
+test "no gust comes if the landing snaps the wire, on its span or far from it" {
+  at = each(0, 4)
+  var spans = List.filled(5, span_of("LAW"))
+  spans[2] = span_of("HAP", [:y])
+  spans[at] = span_of("HELP", [:ing], [:ness, :ness, :re])
+  var game = before_gust(:storm, 12, spans, :ness)
+  landing = game.land(at) else panic("nothing landed")
+  expect landing.strike is none and game.line.spans[at].loose == [:ness, :ness, :re, :ness]
+  expect game.ending() == :snapped(at) and (game.strain(at), game.wind_on(at)) == (34, 0)
+  expect game.gusts_ridden_out == 0 and game.forecast() is none
+}
+
+fn real_night(weather: Weather, edit rng: Rng) -> Game {
+  var deck = families.built_in
   rng.shuffle(edit deck)
-  var game = Game(weather, deck, wind.random_track(rng.below(1 << 40)), seed)
+  Game(weather, deck, wind.random_track(rng.below(1 << 40)), rng.below(1 << 40))
+}
+
+// The most that any span would bear if the piece landed here, and the forecast gust then struck.
+fn peak_after(game: Game, at: Position, piece: Piece) -> Int {
+  var wire = copy game.line
+  _ = wire.receive(at, piece)
+  pull = positions().map(it => wire.strain(it) + (game.forecast()?.gust.push(it) else 0))
+  pull.max() else panic("a line has spans")
+}
+
+// This player sheds each word at once, and steers each piece to the word that it helps with the
+// least strain. If a gust would then snap the wire, they drop it elsewhere or call the crew.
+test "a careful player sees the dawn" (seed: u16) {
+  var rng = random.new(seed)
+  var game = real_night(:drizzle, edit rng)
+  while game.ending() is none {
+    piece = game.falling else panic("the rain stopped")
+    safe =
+      positions().filter(it => game.imminent_gust() is none or peak_after(game, it, piece) <= 40)
+    best = safe.min_by(
+      it => (not game.line.spans[it].word.is_helped_by(piece), peak_after(game, it, piece))
+    )
+    if best is some(at) {
+      _ = game.land(at)
+      if game.line.spans[at].word.is_full() { _ = game.knock(at) }
+    } else {
+      gust = game.imminent_gust() else panic("no gust is near")
+      expect game.knock(gust.at) == :crew
+    }
+  }
+
+  expect game.ending() == :dawn and game.gusts_ridden_out == 10
+}
+
+// What each span bears under these loads, with a gust of this force on `target`.
+fn model_strains(loads: [Int], target: Int, force: Int) -> List<Int> {
+  var pulls = List.filled(5, 0)
+  for at, load in loads {
+    weight = load + (if at == target { force } else { 0 })
+    pulls[at] += weight
+    if at > 0 { pulls[at - 1] += weight / 2 }
+    if at < 4 { pulls[at + 1] += weight / 2 }
+  }
+
+  pulls
+}
+
+// This player drops and knocks anywhere, so their nights end badly in all sorts of ways. One who's
+// `is_tidy` mostly builds and sheds words, and so lasts until the stronger gusts.
+test "a reckless player's night ends, and the books balance" (
+  weather: Weather,
+  seed: u16,
+  is_tidy: Bool,
+) {
+  var rng = random.new(seed)
+  var game = real_night(weather, edit rng)
+  (deck, track) = (copy game.deck, copy game.track.spans)
   var hung = deck[..5].map(family => family.root)
   var drawn = 5, score = 0, visits = Int(weather.crew_visits), fallen = List.filled(5, 0)
+  var loose = List.filled(5, 0), landed = 0, ridden_out = 0, gust_score = 0
   while game.ending() is none {
     (before, at) = (game.line.spans, rng.below(5))
+    (word, slips) = (before[at].word, if is_tidy { 0.01 } else { 0.1 })
+    var wind = 0, target = 0
     if game.falling is some(piece)
-        and rng.chance(if before[at].word.takes(piece) { 1.0 } else { 0.1 }) {
+        and rng.chance(
+          if word.is_helped_by(piece) or (word.takes(piece) and not is_tidy) { 1.0 } else { slips }
+        ) {
       _ = game.land(at)
+      landed += 1
       fallen[at] += 2 * piece.letters.size
-      if game.line.spans[at].word != before[at].word {
-        score += 10 * (before[at].word.layers.size + 1)
+      if game.line.spans[at].word != word {
+        score += 10 * (word.layers.size + 1)
+      } else {
+        loose[at] += 2 * piece.letters.size
       }
-    } else if rng.chance(0.1) {
+
+      if landed % 6 == 0
+          and 12 <= landed <= 66
+          and model_strains(fallen, 0, 0).all(it => it <= weather.limit) {
+        (wind, target) = (landed / 3, track[landed / 6 - 2])
+        if model_strains(fallen, target, wind).all(it => it <= weather.limit) {
+          gust_score += 20 * wind * game.line.spans[target].word.layers.size
+          ridden_out += 1
+          fallen[target] -= loose[target]
+          (loose[target], wind) = (0, 0)
+        }
+      }
+    } else if rng.chance(if is_tidy and word.is_full() { 1.0 } else { slips }) {
       _ = game.knock(at)
       cleared = positions().filter(it => game.line.spans[it] != before[it])
       for it in cleared {
         if before[it].word.is_full() { score += 50 * before[it].word.spelling.size * cleared.size }
         hung[it] = deck[drawn % deck.size].root
-        fallen[it] = 0
+        (fallen[it], loose[it]) = (0, 0)
         drawn += 1
       }
 
       if not cleared.is_empty() {
-        visits += if before[at].word.is_full() { cleared.size - 1 } else { -1 }
+        visits += if word.is_full() { cleared.size - 1 } else { -1 }
       }
     }
 
     expect game.line.spans.map(span => span.word.family.root) == hung
     expect game.line.spans.map(span => span.load()) == fallen and game.crew_visits == visits
+    expect (game.gusts_ridden_out, game.gust_points) == (ridden_out, gust_score)
+    pulls = model_strains(fallen, target, wind)
+    worst = pulls.max() else panic("a line has spans")
+    expect game.snapped_span() == (if worst > weather.limit { pulls.find(worst) } else { none })
   }
 
-  expect game.score() == score + (if game.ending() == :dawn { 250 * visits } else { 0 })
+  expect game.score()
+    == score + gust_score + (if game.ending() == :dawn { 250 * visits } else { 0 })
 }
 
 test "each weather has the wire and the crew that README.md gives it" {

@@ -2,7 +2,8 @@
 must not panic
 
 import random
-import ./line { Position, span_count }
+import ./line { Line, Position, positions, span_count }
+import ./pieces { Piece }
 
 // One strikes on each hour from 8 pm to 5 am, and is forecast as the hour before it begins.
 pub const gusts_per_night = 10
@@ -11,9 +12,45 @@ const pieces_per_hour = 6
 const first_force = 4
 const force_added_hourly = 2
 
+// A gust that's ridden out scores this for each layer of the word in its path.
+const points_per_kilogram = 20
+
 pub type Force = Int where 4 <= it <= 22 and it % 2 == 0
 
 pub data Gust { at: Position, force: Force }
+
+// What the gust adds to a span's strain.
+pub fn Gust.push(self, at: Position) -> Int {
+  claim if at == @at { result == @force }
+  claim if (at - @at).abs() == 1 { 2 * result == @force }
+  claim if (at - @at).abs() > 1 { result == 0 }
+
+  match (at - @at).abs() {
+    0 => @force
+    1 => @force / 2
+    else => 0
+  }
+}
+
+// A span's strain at the moment that the gust strikes.
+pub fn Gust.strain(self, wire: Line, at: Position) -> Int {
+  claim result == wire.strain(at) + @push(at)
+
+  wire.strain(at) + @push(at)
+}
+
+// `blown` is the loose ice that the gust took off its span.
+pub data Strike { gust: Gust, is_ridden_out: Bool, blown: List<Piece> = [], points: Int = 0 }
+
+pub fn Gust.strike(self, edit wire: Line, limit: Int) -> Strike {
+  if positions().any(at => @strain(wire, at) > limit) {
+    return Strike { gust: self, is_ridden_out: false }
+  }
+
+  blown = replace(edit wire.spans[@at].loose, [])
+  points = points_per_kilogram * @force * wire.spans[@at].word.layers.size
+  Strike { gust: self, is_ridden_out: true, blown, points }
+}
 
 // The span that each of a night's gusts strikes. It's drawn at dusk, so no move can change it.
 pub data Track { spans: List<Position> }

@@ -1,10 +1,13 @@
 import test_tabs { BrowserTab, css, wait }
-import ../player { EchoRoots, begin, caption, drop_on, figures, is_town_lit, knock_button, words }
+import ../player {
+  EchoRoots, PlainWinds, begin, caption, drop_on, figures, is_town_lit, knock_button, words,
+}
 import ../roots { Roots }
 import ../rules/families { Family }
 import ../rules/samples { deck_of }
+import ../winds { Winds }
 
-with test_tabs, Roots = EchoRoots {}
+with test_tabs, Roots = EchoRoots {}, Winds = PlainWinds {}
 
 // In an ice storm, the eighth RE reaches the limit and the ninth passes it.
 fn overload(tab: BrowserTab, at: Int) {
@@ -221,8 +224,9 @@ test "a whole night, played to dawn" {
 
   // The roots are DO, the deck's 23 letters three times, SET and MIX, which makes 77 letters. With
   // 144 more in the REs that's 11,050. The layers add 24 times 60, and three spare visits add 750.
-  expect tab.texts(css(".total strong")) == ["13,240"]
+  // The gusts of 4 and 20 kg each find three layers on the first span, and add 1,440.
+  expect tab.texts(css(".total strong")) == ["14,680"]
   expect tab.color_at(css("canvas"), 1000, 200).g > dusk_sky.g + 40
   tab.click("Change the weather")
-  expect tab.texts(css(".best")) == ["Best: 13,240"]
+  expect tab.texts(css(".best")) == ["Best: 14,680"]
 }

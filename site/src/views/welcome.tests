@@ -1,8 +1,9 @@
 // Most of these tests use the built-in families, as a player would.
 import test_tabs { BoundingBox, BrowserTab, css, open_tab, wait }
-import ../player { begin, figures, words }
+import ../player { PlainWinds, begin, figures, words }
 import ../roots { Roots }
 import ../rules/families { Family }
+import ../winds { Winds }
 
 with test_tabs
 
@@ -74,7 +75,8 @@ fn cramped_windows(tab: BrowserTab) -> List<(Int, Int)> {
   })
 }
 
-test "every button and figure fits every window, with a high score" with Roots = RichRoots {} {
+test "every button and figure fits every window, with a high score"
+    with Roots = RichRoots {}, Winds = PlainWinds {} {
   set_time_limit(3m)
   tab = begin("Drizzle")
   for piece in 1..=27 {
@@ -83,10 +85,11 @@ test "every button and figure fits every window, with a high score" with Roots =
     wait(500ms)
   }
 
-  expect figures(tab) == ["16,540", "10:30 pm", "3"]
+  // The 8 kg gust finds a full word, and adds 480.
+  expect figures(tab) == ["17,020", "10:30 pm", "3"]
   in_play = cramped_windows(tab)
   tab.reload()
-  expect tab.is_visible("Best: 16,540")
+  expect tab.is_visible("Best: 17,020")
   expect (in_play, cramped_windows(tab)) == ([], [])
 }
 
