@@ -25,7 +25,7 @@ main.dark {
 
 main {
   display: grid;
-  grid-template: minmax(0, 1fr) 2.5rem minmax(6.75rem, auto) / minmax(0, 1fr);
+  grid-template: minmax(0, 1fr) minmax(2.5rem, auto) minmax(6.75rem, auto) / minmax(0, 1fr);
   height: 100dvh;
   outline: none;
   background: var(--night);
@@ -62,5 +62,5 @@ td.book-word { color: var(--lamp); font-weight: 700; }
 
 /* A phone on its side has little height to spare. */
 @media (height < 30rem) {
-  main { grid-template-rows: minmax(0, 1fr) 1.4rem minmax(4.5rem, auto); }
+  main { grid-template-rows: minmax(0, 1fr) minmax(1.4rem, auto) minmax(4.5rem, auto); }
 }

@@ -4,7 +4,7 @@ must not panic
 import ./rules/game { Ending, Game, Knock, pieces_per_night, points_per_spare_visit }
 import ./rules/line { Line, Position }
 import ./rules/pieces { Piece }
-import ./rules/wind
+import ./rules/wind { Strike }
 import ./rules/word { Word }
 
 pub fn opening(has_touch_screen: Bool) -> Text {
@@ -41,6 +41,12 @@ fn misfit(before: Line, base: Word, piece: Piece) -> Text {
     else before.spans.first_where(span => span.word.takes(piece))
     else never
   "{reason}, so the piece froze to the wire. It would have fit {better.word.spelling}."
+}
+
+// This follows the landing's caption. A gust that snaps the wire is told of by `ending`.
+pub fn gust(ridden_out: Strike) -> Text {
+  deed = if ridden_out.blown.is_empty() { "" } else { " blew the loose ice off, and" }
+  "The {ridden_out.gust.force} kg gust{deed} scored {ridden_out.points.with_commas()}."
 }
 
 pub fn knock(before: Line, at: Position, done: Knock) -> Text {
@@ -88,10 +94,22 @@ pub fn ending(night: Game, how: Ending) -> Text {
     :snapped(at) => {
       span = "the span that held {night.line.spans[at].word.spelling}"
       (strain, limit) = (night.line.strain(at), night.weather.limit)
-      "At {night.clock()} {span} gave way under {strain} kg. It could bear {limit}."
+      weight = if night.wind_on(at) > 0 {
+        "in a gust, under {strain} kg of ice and {night.wind_on(at)} kg of wind"
+      } else {
+        "under {strain} kg"
+      }
+
+      "At {night.clock()} {span} gave way {weight}. It could bear {limit}."
     }
     :frozen => "At {night.clock()} no word could take a piece, and there was no crew left to call."
   }
+}
+
+pub fn gust_tally(night: Game) -> Text {
+  if night.gusts_ridden_out == 0 { return "No gust was ridden out." }
+  gusts = night.gusts_ridden_out.with_noun("gust", "gusts")
+  "You rode out {gusts}, for {night.gust_points.with_commas()} points."
 }
 
 // For a night in which no word was knocked off.

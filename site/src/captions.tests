@@ -1,3 +1,4 @@
+import ./rules/game { before_four_am, before_two_am }
 import ./rules/samples { built, line_of }
 
 fn sample() -> Line {
@@ -34,4 +35,23 @@ test "the crew's caption names the word that it took" {
 
 test "a word that's knocked off is peeled back to its root" {
   expect knock(sample(), 3, :shed([3], 450)) == "UNLUCKILY → UNLUCKY → LUCKY → LUCK."
+}
+
+test "a gust says what it scored, and the report adds that up" {
+  var night = before_two_am(:re)
+  strike = night.land(3)?.strike else panic("no gust struck")
+  expect gust(strike) == "The 16 kg gust blew the loose ice off, and scored 640."
+  expect gust(Strike { ..strike, blown: [], points: 1320 }) == "The 16 kg gust scored 1,320."
+  expect gust_tally(night) == "You rode out 1 gust, for 640 points."
+}
+
+test "a gust that snaps the wire has its ice and its wind given apart" {
+  var struck = before_two_am(:dis), beside = before_four_am()
+  _ = struck.land(3)
+  _ = beside.land(2)
+  expect lull(struck)
+    == "At 2:00 am the span that held UNFAITHFUL gave way in a gust, under 22 kg of ice and 16 kg of wind. It could bear 36."
+  expect lull(beside)
+    == "At 4:00 am the span that held UNLAWFULNESS gave way in a gust, under 23 kg of ice and 10 kg of wind. It could bear 32."
+  expect gust_tally(struck) == "No gust was ridden out." and outlook(struck) is none
 }

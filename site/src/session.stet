@@ -25,6 +25,7 @@ pub var scene = Scene()
 
 var fallen_seconds = 0.0
 var last_move = ""
+var last_move_had_gust = false
 
 // The time since a move was made or a sheet was closed.
 var quiet_seconds = 0.0
@@ -37,8 +38,19 @@ pub live shows_report =
   not @is_under_way and @sheet is none and @quiet_seconds >= report_delay_seconds
 
 pub live has_settled = @quiet_seconds >= settling_seconds
-pub live caption = (if @game is some(game) { captions.lull(game) } else { none }) else @last_move
+pub live caption = if @game is some(game) { caption_of(game) } else { @last_move }
 pub live subject = if @game is some(game) { subject_of(game) } else { showcase() }
+
+// A lull takes the place of the last move's caption, unless that has a gust's score to give.
+fn caption_of(night: Game) -> Text {
+  lull = captions.lull(night) else return @last_move
+  if @last_move_had_gust { "{@last_move} {lull}" } else { lull }
+}
+
+fn say(words: Text) {
+  @last_move = words
+  @last_move_had_gust = false
+}
 
 fn subject_of(night: Game) -> Subject {
   descent = @fallen_seconds / night.fall_seconds()
@@ -62,7 +74,7 @@ pub fn start(weather: Weather) {
   @game = Game(weather, Roots.deck(new_seed()), Winds.track(new_seed()), new_seed())
   @score_to_beat = records.best_score(weather)
   @aim = 2
-  @last_move = captions.opening(Window.matches_media("(pointer: coarse)"))
+  say(captions.opening(Window.matches_media("(pointer: coarse)")))
   @quiet_seconds = 0.0
   @fallen_seconds = 0.0
 }
@@ -103,7 +115,12 @@ fn land() {
   }
 
   @scene.show(@aim, :landed(landing.points))
-  @last_move = captions.landing(before.line, @aim, landing.piece)
+  say(captions.landing(before.line, @aim, landing.piece))
+  if landing.strike is some(strike) and strike.is_ridden_out {
+    @last_move += " {captions.gust(strike)}"
+    @last_move_had_gust = true
+  }
+
   @fallen_seconds = 0.0
 }
 
@@ -114,7 +131,7 @@ pub fn knock(at: Position) {
   done = next.knock(at)
   if done.is_allowed() { move_to(next) }
   show_knock(before.line, at, done)
-  @last_move = captions.knock(before.line, at, done)
+  say(captions.knock(before.line, at, done))
   if next.falling != before.falling { @fallen_seconds = 0.0 }
 }
 

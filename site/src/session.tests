@@ -89,6 +89,26 @@ test "the rain waits while no word has room" {
   expect player.picture(tab) == "RE- is falling toward SET"
 }
 
+test "the caption gives a gust's score after the piece's, and the score is saved" {
+  tab = begin("Drizzle")
+  for at in [0, 0, 0, 0, 2, 2, 2, 4, 4, 4, 3, 3] { drop_on(tab, at) }
+  expect caption(tab)
+    == "RE + REPAINT = REREPAINT. The 4 kg gust blew the loose ice off, and scored 240."
+  expect figures(tab)[0] == "450" and tab.texts(css(".strain"))[0] == "12/40 kg"
+  tab.reload()
+  expect tab.texts(css(".best")) == ["Best: 450"]
+}
+
+test "a gust's score is still given if the rain then waits" {
+  tab = begin("Drizzle")
+  for _ in 0..3 { drop_on(tab, 0) }
+  tab.press("up")
+  for i in 0..15 { drop_on(tab, i % 5) }
+  expect caption(tab).starts_with("RE + RERERUN = RERERERUN.")
+  expect caption(tab)
+    .ends_with(" The 6 kg gust scored 360. No word can take another piece. Clear a span to go on.")
+}
+
 test "nothing falls or moves while a dialog is open" {
   tab = begin("Ice storm")
   tab.click(each("Pause", "How to play"))

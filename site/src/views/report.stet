@@ -34,6 +34,7 @@ pub view Report(game: Game) {
         " points. Your best in {game.weather.title} is {session.score_to_beat.with_commas()}."
       }
     </p>
+    <p class="gusts">{captions.gust_tally(game)}</p>
     if game.shed.is_empty() {
       <p class="muted">"No word was knocked off. {captions.advice(game.line)}"</p>
     } else {

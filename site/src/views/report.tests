@@ -28,6 +28,17 @@ test "a snapped wire ends the night, and nothing can be knocked off after it" {
   expect words(tab) == "DO TRY MAKE PAINT RUN" and figures(tab) == ["0", "6:00 pm", "2"]
 }
 
+test "the report tells a snap in a gust from one just before it" {
+  // The twelfth piece takes the first span to 32 kg, or with a neighbor's drag to 34.
+  (other, cause) = each((2, "in a gust, under 32 kg of ice and 4 kg of wind"), (1, "under 34 kg"))
+  tab = begin("Ice storm")
+  for at in [other, 4, 4, 4][..] + [0; 8] { drop_on(tab, at) }
+  wait(3s)
+  expect tab.texts(css("dialog p"))[0]
+    == "At 8:00 pm the span that held REREREDO gave way {cause}. It could bear 32."
+  expect tab.texts(css(".total strong, .gusts")) == ["130", "No gust was ridden out."]
+}
+
 // FUL, UN and NESS fall for HELP, and after that only RE.
 data LoneRoot {}
 
@@ -80,6 +91,7 @@ test "the line freezes when nothing fits and the crew is used up" with Roots = B
     "The line froze solid",
     reason,
     "30 is your new best in Ice storm.",
+    "No gust was ridden out.",
     "No word was knocked off. Try building one up to three layers.",
   ]
   tab.click("Play again")
@@ -226,6 +238,7 @@ test "a whole night, played to dawn" {
   // 144 more in the REs that's 11,050. The layers add 24 times 60, and three spare visits add 750.
   // The gusts of 4 and 20 kg each find three layers on the first span, and add 1,440.
   expect tab.texts(css(".total strong")) == ["14,680"]
+  expect tab.texts(css(".gusts")) == ["You rode out 10 gusts, for 1,440 points."]
   expect tab.color_at(css("canvas"), 1000, 200).g > dusk_sky.g + 40
   tab.click("Change the weather")
   expect tab.texts(css(".best")) == ["Best: 14,680"]
