@@ -15,6 +15,7 @@ pub data Subject {
   progress: F64 = 0.0,
   falling: Falling? = none,
   aim: Position? = none,
+  at_risk: List<Position> = [],
   ending: Ending? = none,
 }
 

@@ -3,7 +3,7 @@ import ./captions
 import ./records
 import ./roots { Roots }
 import ./rules/game { Game, Knock, points_for }
-import ./rules/line { Line, Position, span_count }
+import ./rules/line { Line, Position, positions, span_count }
 import ./rules/weather { Weather }
 import ./scene { Falling, Scene, Subject, showcase }
 import ./sound
@@ -64,6 +64,7 @@ fn subject_of(night: Game) -> Subject {
       none
     },
     aim: if @is_under_way { some(@aim) } else { none },
+    at_risk: positions().filter(at => night.is_at_risk(at)),
     ending: night.ending(),
   }
 }

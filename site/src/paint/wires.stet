@@ -23,7 +23,7 @@ pub fn paint(pen: Pen, on: Stage, scene: Scene, subject: Subject) {
 
     wire = List.filled_by(segments + 1, i => scene.wire_point(on, at, F64(i) / F64(segments)))
     paint_hanging_word(pen, on, scene, at, span)
-    paint_wire(pen, wire, span.load(), subject.line.is_at_risk(at, subject.limit), scene.time)
+    paint_wire(pen, wire, span.load(), subject.at_risk.has(at), scene.time)
     loose_ice.paint(pen, loose_ice.pile(on, scene, at, span.loose))
   }
 

@@ -146,6 +146,31 @@ fn Game.imminent_gust(self) -> Gust? {
   if coming.pieces_away == 1 { coming.gust } else { none }
 }
 
+// What a span would bear if the forecast gust struck now, or none if no gust will reach it.
+pub fn Game.strain_in_gust(self, at: Position) -> Int? {
+  claim (result is not none) == (@forecast() is some(coming) and (coming.gust.at - at).abs() <= 1)
+  claim if result is some(strain) and @forecast() is some(coming) {
+    strain == @line.strain(at) + coming.gust.push(at)
+  }
+
+  gust = try @forecast()?.gust
+  if gust.push(at) > 0 { gust.strain(@line, at) } else { none }
+}
+
+// Whether one more piece could snap the span, along with any gust that comes with it.
+pub fn Game.is_at_risk(self, at: Position) -> Bool {
+  spec push = if @forecast() is some(coming) and coming.pieces_away == 1 {
+    coming.gust.push(at)
+  } else {
+    0
+  }
+
+  claim result == any piece: Piece { @strain(at) + push + piece.weight() > @weather.limit }
+
+  gust = @imminent_gust() else @fatal_gust
+  @line.is_at_risk(at, @weather.limit - (gust?.push(at) else 0))
+}
+
 // `points` and `line` are as the piece left them, before any gust struck.
 pub data Landing { piece: Piece, fits: Bool, points: Int, line: Line, strike: Strike? }
 

@@ -42,6 +42,23 @@ ol {
 .layers i { width: 8px; height: 8px; border: 1px solid var(--mist); rotate: 45deg; }
 .layers .filled { border-color: white; background: white; }
 
+.gust { display: flex; justify-content: end; height: 1rem; margin-block: -0.25rem -0.15rem; }
+
+.in-gust {
+  display: flex;
+  align-items: center;
+  gap: 0.2em;
+  border-radius: 0.3em;
+  color: var(--wind);
+  font-size: 0.75rem;
+  font-weight: 700;
+  line-height: 1;
+  white-space: nowrap;
+}
+
+/* This is amber, since red means that the very next piece could snap the span. */
+.past-limit { padding-inline: 0.2em; background: var(--lamp); color: #3c2406; }
+
 .bar { display: flex; height: 7px; overflow: hidden; border-radius: 4px; background: #232f55; }
 .bar div { flex: none; background: var(--ice); transition: width 0.3s; }
 .drag { opacity: 0.45; }
@@ -53,10 +70,12 @@ kbd { border-color: currentColor; background: none; color: inherit; opacity: 0.7
 
 @container (width < 13.5rem) {
   .parts, kbd { display: none; }
+  .spelled-out { position: absolute; width: 1px; overflow: hidden; clip-path: inset(50%); }
 }
 
 @container (width < 7rem) {
   .reading { flex-direction: column; }
+  .gust { justify-content: center; }
 }
 
 @container (width < 10rem) {
@@ -66,5 +85,6 @@ kbd { border-color: currentColor; background: none; color: inherit; opacity: 0.7
 @media (height < 30rem) {
   ol { padding-bottom: 0; }
   .gauge { gap: 0.2rem; }
+  .gust { height: 0.85rem; margin-block: -0.2rem -0.1rem; }
   button { height: 1.9rem; }
 }

@@ -1,4 +1,5 @@
 // The figures above the picture, and the gauges below it.
+import icons { Icon }
 import ../rules/game { Game }
 import ../rules/line { Position, positions }
 import ../rules/word { full_layers }
@@ -23,7 +24,7 @@ view Gauge(game: Game, at: Position) {
   (load, drag, limit) = (span.load(), game.line.drag(at), game.weather.limit)
   layers = span.word.layers.size
 
-  <li class="gauge" class.aimed={session.aim == at} class.at-risk={game.line.is_at_risk(at, limit)}>
+  <li class="gauge" class.aimed={session.aim == at} class.at-risk={game.is_at_risk(at)}>
     <span class="word sr-only">{span.word.spelling}</span>
     <div class="reading">
       <span class="layers" role="img" aria-label={layers.with_noun("layer", "layers")}>
@@ -32,12 +33,31 @@ view Gauge(game: Game, at: Position) {
       <span class="parts">"load {load} + drag {drag}"</span>
       <span class="strain"><b>{game.line.strain(at)}</b>"/{limit} kg"</span>
     </div>
+    <GustReading game={game} at={at}/>
     <div class="bar">
       <div class="load" style.width="{F64(load * 100) / F64(limit)}%"></div>
       <div class="drag" style.width="{F64(drag * 100) / F64(limit)}%"></div>
     </div>
     <KnockButton game={game} at={at}/>
   </li>
+}
+
+// It keeps its place when it's empty, so that the picture doesn't jump as the wind comes and goes.
+view GustReading(game: Game, at: Position) {
+  <div class="gust">
+    if game.strain_in_gust(at) is some(strain) {
+      is_past_limit = strain > game.weather.limit
+      <span class="in-gust" class.past-limit={is_past_limit}>
+        <Icon name={if is_past_limit { icons.triangle_alert } else { icons.wind }}/>
+        <span>
+          "{strain} kg"
+          <span class="spelled-out">
+            if is_past_limit { " in the gust, past the limit" } else { " in the gust" }
+          </span>
+        </span>
+      </span>
+    }
+  </div>
 }
 
 view KnockButton(game: Game, at: Position) {

@@ -3,14 +3,17 @@ import ../rules/game { Game }
 import ../rules/line { Position }
 import ../stage { Stage }
 
-type Outcome = grows(Text) | dead_end(Text) | misfit | snaps
+type Outcome = grows(Text) | dead_end(Text) | misfit | snaps | snaps_in_gust(strain: Int)
 
 // This tries the move on a copy of the game, so the hint can't disagree with the rules.
 fn outcome_of(night: Game, at: Position) -> Outcome? {
   var trial = copy night
   landing = try trial.land(at)
   word = trial.line.spans[at].word
-  if trial.snapped_span() is not none { return :snaps }
+  if trial.snapped_span() is some(broken) {
+    return if landing.strike is none { :snaps } else { :snaps_in_gust(trial.strain(broken)) }
+  }
+
   if not landing.fits { return :misfit }
   if word.can_fill() { :grows(word.spelling) } else { :dead_end(word.spelling) }
 }
@@ -31,6 +34,7 @@ pub view Hint(game: Game, at: Position) {
       :dead_end(form) => <p class="hint doubtful">"{form}, a dead end"</p>
       :misfit => <p class="hint">"Doesn’t fit"</p>
       :snaps => <p class="hint bad">"Would snap the wire"</p>
+      :snaps_in_gust(strain) => <p class="hint bad">"Would snap the wire ({strain} kg)"</p>
     }
   </div>
 }

@@ -1,8 +1,9 @@
 import test_tabs { css }
-import ../player { EchoRoots, begin, drop_on, knock_button, steer }
+import ../player { EchoRoots, PlainWinds, begin, drop_on, knock_button, steer }
 import ../roots { Roots }
 import ../rules/families { Family }
 import ../rules/samples { deck_of }
+import ../winds { Winds }
 
 // Only RE falls at first. It leads somewhere on DO, nowhere on TRY, and doesn't fit the rest.
 data MixedRoots {}
@@ -29,6 +30,19 @@ test "a drizzle warns of a snap, even on a neighbor" with test_tabs, Roots = Ech
   tab = begin("Drizzle")
   for _ in 0..10 { drop_on(tab, 0) }
   for at, expected in ["Would snap the wire", "Would snap the wire", "✓ REMAKE"] {
+    steer(tab, at)
+    expect tab.texts(css(".hint")) == [expected]
+  }
+}
+
+test "the hint counts the wind only when it's one piece away"
+    with test_tabs, Roots = EchoRoots {}, Winds = PlainWinds {} {
+  tab = begin("Drizzle")
+  for at in [0; 9][..] + [4] { drop_on(tab, at) }
+  steer(tab, 0)
+  expect tab.texts(css(".hint")) == ["Doesn’t fit"]
+  drop_on(tab, 4)
+  for at, expected in ["Would snap the wire (44 kg)", "Would snap the wire (42 kg)", "✓ REMAKE"] {
     steer(tab, at)
     expect tab.texts(css(".hint")) == [expected]
   }
