@@ -3,6 +3,7 @@ import ./rules/families
 import ./rules/game { Ending }
 import ./rules/line { Line, Position, Span, positions, span_count }
 import ./rules/pieces { Piece }
+import ./rules/wind { Strike }
 import ./rules/word { Word }
 import ./stage { Point, Stage, wire_y }
 
@@ -16,6 +17,8 @@ pub data Subject {
   falling: Falling? = none,
   aim: Position? = none,
   at_risk: List<Position> = [],
+  // The span that a gust is forecast for.
+  threatened: Position? = none,
   ending: Ending? = none,
 }
 
@@ -47,15 +50,21 @@ fn Spring.follow(edit self, target: F64, seconds: F64) {
   @value += @speed * step
 }
 
-pub type EffectKind = landed(points: Int) | shed(word: Word, points: Int) | crew(word: Word)
+pub type EffectKind =
+  | landed(points: Int)
+  | shed(word: Word, points: Int)
+  | crew(word: Word)
+  | gust(Strike)
+
 pub data Effect { at: Position, kind: EffectKind, age: F64 = 0.0 }
 
 const effect_seconds = 2.2
 
 // `time` drives the rain, the clouds and the wind, and stands still for someone who has asked for
-// less motion. `aim` glides from span to span.
+// less motion, which `is_calm` says. `aim` glides from span to span.
 pub type Scene {
   pub readonly time: F64 = 0.0,
+  pub readonly is_calm: Bool = false,
   pub readonly aim: F64 = 2.0,
   pub readonly progress: F64 = 0.0,
   pub readonly seconds_since_ending: F64 = 0.0,
@@ -66,6 +75,7 @@ pub type Scene {
 pub fn Scene.new() -> Scene { Scene { sags: List.filled(span_count, Spring {}) } }
 
 pub fn Scene.advance(edit self, subject: Subject, seconds: F64, is_calm: Bool = false) {
+  @is_calm = is_calm
   if not is_calm { @time += seconds }
   @seconds_since_ending = if subject.ending is none { 0.0 } else { @seconds_since_ending + seconds }
   @progress = approach(@progress, subject.progress, seconds * 2.0)
@@ -81,13 +91,31 @@ pub fn Scene.show(edit self, at: Position, kind: EffectKind) { @effects.push(Eff
 pub fn Scene.word_size(self, at: Position) -> F64 {
   latest = @effects.last_where(effect => effect.at == at) else return 1.0
   delay = match latest.kind {
-    :landed(_) => return 1.0
+    :landed(_) | :gust(_) => return 1.0
     :shed(_, _) => 0.15
     :crew(_) => 0.7
   }
 
   ((latest.age - delay) / 0.2).clamp(0, 1)
 }
+
+// The loose ice that a gust has just taken off the span, and that may still be in sight.
+pub fn Scene.blown_from(self, at: Position) -> List<Piece> {
+  @effects.flat_map(it => if it.at == at and it.kind is :gust(strike) { strike.blown } else { [] })
+}
+
+// How far a gust has swung the span to the right, from -1 to 1. It has died away as the effect
+// ends.
+pub fn Scene.swing(self, at: Position) -> F64 {
+  if @is_calm { return 0.0 }
+  @effects.sum(effect => {
+    :gust(strike) = effect.kind else return 0.0
+    strength = (F64(strike.gust.push(at)) / 22.0).sqrt()
+    strength * (effect.age * 8.0).sin() * (1.0 - effect.age / effect_seconds).pow(2)
+  })
+}
+
+fn Scene.swing_x(self, on: Stage, at: Position) -> F64 { @swing(at) * on.span_width() * 0.16 }
 
 fn approach(from: F64, to: F64, pull: F64) -> F64 { to + (from - to) * (-pull).exp() }
 
@@ -101,11 +129,15 @@ pub fn Scene.pole_top(self, on: Stage, pole: Int) -> Point {
 // The point of a span's wire that's `along` it, from 0 to 1.
 pub fn Scene.wire_point(self, on: Stage, at: Position, along: F64) -> Point {
   (left, right) = (@pole_top(on, at), @pole_top(on, at + 1))
-  sag = (0.14 + @sags[at].value) * min(on.span_width() * 0.5, 84.0)
-  Point { x: left.x + (right.x - left.x) * along, y: wire_y + sag * 4.0 * along * (1.0 - along) }
+  sag = (0.14 + @sags[at].value - 0.4 * @swing(at)) * min(on.span_width() * 0.5, 84.0)
+  slack = 4.0 * along * (1.0 - along)
+  Point {
+    x: left.x + (right.x - left.x) * along + @swing_x(on, at) * slack,
+    y: wire_y + sag * slack,
+  }
 }
 
 // The middle of the top edge of a span's word.
 pub fn Scene.word_point(self, on: Stage, at: Position) -> Point {
-  Point { x: on.middle(at), y: @wire_point(on, at, 0.5).y + 24.0 }
+  Point { x: on.middle(at) + @swing_x(on, at), y: @wire_point(on, at, 0.5).y + 24.0 }
 }

@@ -5,6 +5,7 @@ import ./roots { Roots }
 import ./rules/game { Game, Knock, points_for }
 import ./rules/line { Line, Position, positions, span_count }
 import ./rules/weather { Weather }
+import ./rules/wind { Strike }
 import ./scene { Falling, Scene, Subject, showcase }
 import ./sound
 import ./winds { Winds }
@@ -65,6 +66,7 @@ fn subject_of(night: Game) -> Subject {
     },
     aim: if @is_under_way { some(@aim) } else { none },
     at_risk: positions().filter(at => night.is_at_risk(at)),
+    threatened: night.forecast()?.gust.at,
     ending: night.ending(),
   }
 }
@@ -117,12 +119,17 @@ fn land() {
 
   @scene.show(@aim, :landed(landing.points))
   say(captions.landing(before.line, @aim, landing.piece))
-  if landing.strike is some(strike) and strike.is_ridden_out {
+  if landing.strike is some(strike) { show_strike(strike) }
+  @fallen_seconds = 0.0
+}
+
+fn show_strike(strike: Strike) {
+  sound.gust(strike.gust.force)
+  @scene.show(strike.gust.at, :gust(strike))
+  if strike.is_ridden_out {
     @last_move += " {captions.gust(strike)}"
     @last_move_had_gust = true
   }
-
-  @fallen_seconds = 0.0
 }
 
 pub fn knock(at: Position) {

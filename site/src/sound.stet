@@ -31,6 +31,15 @@ pub fn crew() {
   }
 }
 
+// Tones that are close together howl as they rise and fall. A stronger gust has more of them.
+pub fn gust(force: Int) {
+  for voice in 0..2 + force / 8 {
+    pitch = 190.0 + F64(voice) * 17.0
+    play(pitch, :triangle, seconds: 0.9, delay: 0.1 + F64(voice) * 0.04, bend: 3.0)
+    play(pitch * 2.2, :sine, seconds: 1.4, delay: 0.45 + F64(voice) * 0.06, bend: 0.4)
+  }
+}
+
 pub fn blackout() {
   play(1400, :sawtooth, seconds: 0.3, bend: 0.1)
   play(120, :sawtooth, seconds: 2, bend: 0.3)

@@ -17,10 +17,11 @@ const note_size = 22.0
 const note_rise = 44.0
 
 pub fn paint(pen: Pen, on: Stage, scene: Scene, wire: Line) {
+  large_size = min(44.0, on.span_width() / 3.6)
   for effect in scene.effects {
     (hook, age) = (scene.word_point(on, effect.at), effect.age)
-    pile = loose_ice.pile(on, scene, effect.at, wire.spans[effect.at].loose)
-    note = Point { x: hook.x, y: note_y(pile) }
+    loose = scene.blown_from(effect.at) + wire.spans[effect.at].loose
+    note = Point { x: on.middle(effect.at), y: note_y(loose_ice.pile(on, scene, effect.at, loose)) }
     match effect.kind {
       :landed(points) => {
         paint_streak(pen, hook, age)
@@ -29,15 +30,15 @@ pub fn paint(pen: Pen, on: Stage, scene: Scene, wire: Line) {
       }
       :shed(word, points) => {
         paint_peeling(pen, on, hook, word, age)
-        paint_note(
-          pen,
-          note,
-          "+{points.with_commas()}",
-          min(44.0, on.span_width() / 3.6),
-          age / 2.0,
-        )
+        paint_note(pen, note, "+{points.with_commas()}", large_size, age / 2.0)
       }
       :crew(word) => truck.paint(pen, on, hook, word, age)
+      // A gust's points follow the landing's, which may be on the same span.
+      :gust(strike) => if strike.points > 0 and age > 0.9 {
+        (text, rise) =
+          ("+{strike.points.with_commas()}", if scene.is_calm { 0.0 } else { note_rise })
+        paint_note(pen, note, text, large_size, (age - 0.9) / 1.3, rise: rise)
+      }
     }
   }
 }
@@ -74,7 +75,7 @@ fn note_y(pile: [Perch]) -> F64 {
 }
 
 // It rises, and has faded by an `age` of 1.
-fn paint_note(pen: Pen, from: Point, text: Str, size: F64, age: F64) {
+fn paint_note(pen: Pen, from: Point, text: Str, size: F64, age: F64, rise: F64 = note_rise) {
   pen.save()
   pen.global_alpha = 1.0 - phase(age, 0.55, 1)
   pen.font = "800 {size.to_fixed(1)}px system-ui, sans-serif"
@@ -83,9 +84,9 @@ fn paint_note(pen: Pen, from: Point, text: Str, size: F64, age: F64) {
   // The dark edge keeps it readable in front of the town's windows.
   pen.stroke_style = "#0b1126"
   pen.line_width = 4
-  pen.stroke_text(text, from.x, from.y - note_rise * age)
+  pen.stroke_text(text, from.x, from.y - rise * age)
   pen.fill_style = "#ffde96"
-  pen.fill_text(text, from.x, from.y - note_rise * age)
+  pen.fill_text(text, from.x, from.y - rise * age)
   pen.restore()
 }
 

@@ -5,6 +5,7 @@ import ../stage { Stage }
 import ./brush { Pen, phase }
 import ./effects
 import ./falling
+import ./gusts
 import ./sky
 import ./town
 import ./wires
@@ -18,7 +19,9 @@ pub fn paint(pen: Pen, scene: Scene, subject: Subject) {
   if has_failed { dim(pen, on, blackout * 0.5) }
   sky.paint_rain(pen, on, scene.time, 1.0 - phase(scene.progress, 0.96, 1))
   if subject.aim is not none { falling.paint_beam(pen, on, scene) }
+  if subject.threatened is some(at) { gusts.paint_mark(pen, on, at, scene.time) }
   wires.paint(pen, on, scene, subject)
+  gusts.paint_strikes(pen, on, scene)
   effects.paint(pen, on, scene, subject.line)
   sky.paint_clouds(pen, on, scene.time)
   if subject.falling is some(piece) and subject.aim is some(aim) {

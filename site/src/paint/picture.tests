@@ -1,8 +1,9 @@
 import test_tabs { BrowserTab, TestColor, css, wait }
-import ../player { EchoRoots, begin, drop_on, is_town_lit, span_x, steer }
+import ../player { EchoRoots, PlainWinds, begin, drop_on, is_town_lit, span_x, steer }
 import ../roots { Roots }
+import ../winds { Winds }
 
-with test_tabs, Roots = EchoRoots {}
+with test_tabs, Roots = EchoRoots {}, Winds = PlainWinds {}
 
 // The first row, going down the picture at `x`, whose color passes the test.
 fn find_y(tab: BrowserTab, x: F64, from: Int, to: Int, is_wanted: fn(TestColor) -> Bool) -> Int? {
@@ -90,6 +91,39 @@ test "on a phone, No fit is drawn above a stack of loose ice" {
       )
     )
   expect has_note.any(((above, _)) => above) and not has_note.any(((_, over)) => over)
+}
+
+fn is_mint(color: TestColor) -> Bool { color.g > 225 and color.r < 185 and color.b < color.g - 15 }
+
+// The spans that have a dashed line across the sky above them.
+fn marked_spans(tab: BrowserTab) -> List<Int> {
+  [0, 1, 2, 3, 4].filter(at => [60.0, 66.0, 72.0].any(right => {
+    is_mint(tab.color_at(css("canvas"), span_x(at) + right, 174))
+  }))
+}
+
+test "the forecast span is marked, and the mark moves on with the next forecast" {
+  tab = begin("Drizzle")
+  for at in 0..5 { drop_on(tab, at) }
+  expect marked_spans(tab).is_empty()
+  drop_on(tab, 4)
+  expect marked_spans(tab) == [0]
+  for at in [0, 1, 2, 3, 4, 2] { drop_on(tab, at) }
+  expect marked_spans(tab) == [1]
+}
+
+test "a gust's loose ice flies off, or with less motion fades where it sat" {
+  is_calm = each(false, true)
+  tab = begin("Drizzle")
+  tab.set_reduced_motion(is_calm)
+  for at in [0, 0, 0, 0, 2, 2, 2, 4, 4, 4, 3] { drop_on(tab, at) }
+  expect find_y(tab, span_x(0) + 10.0, 300, 370, is_gray) is not none
+  drop_on(tab, 3)
+  expect (find_y(tab, span_x(0) + 10.0, 300, 370, is_gray) is not none) == is_calm
+  downwind = List.filled_by(16, i => span_x(0) + 60.0 + 10.0 * F64(i))
+  expect downwind.any(x => find_y(tab, x, 310, 370, is_gray) is not none) == not is_calm
+  wait(1s)
+  expect find_y(tab, span_x(0) + 10.0, 300, 370, is_gray) is none
 }
 
 test "a gauge's bar shows its load and its drag to scale" {
