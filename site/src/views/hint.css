@@ -1,4 +1,5 @@
-.track { position: absolute; top: 78%; translate: -50%; pointer-events: none; }
+/* In a low window it moves up, to leave room for the forecast. */
+.track { position: absolute; top: min(78%, 100% - 2.5rem); translate: -50%; pointer-events: none; }
 
 @container (width < 60rem) {
   .first { translate: max(-50%, -10cqw); }

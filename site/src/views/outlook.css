@@ -20,3 +20,7 @@
   line-height: 1.2;
   white-space: nowrap;
 }
+
+@media (height < 30rem) {
+  .outlook { padding-block: 0; }
+}

@@ -1,6 +1,6 @@
 // Most of these tests use the built-in families, as a player would.
 import test_tabs { BoundingBox, BrowserTab, css, open_tab, wait }
-import ../player { PlainWinds, begin, figures, words }
+import ../player { EchoRoots, PlainWinds, begin, drop_on, figures, steer, words }
 import ../roots { Roots }
 import ../rules/families { Family }
 import ../winds { Winds }
@@ -61,11 +61,14 @@ fn is_inside(inner: BoundingBox, outer: BoundingBox) -> Bool {
     and inner.y + inner.height <= outer.y + outer.height
 }
 
+const windows: List<(Int, Int)> = [
+  (320, 568), (360, 640), (390, 700), (768, 1024),
+  (568, 320), (600, 280), (640, 300), (740, 360), (1024, 480),
+]
+
 // The windows in which a button or a figure is off the screen, or a label spills out of its button.
 fn cramped_windows(tab: BrowserTab) -> List<(Int, Int)> {
-  upright = [(320, 568), (360, 640), (390, 700), (768, 1024)]
-  sideways = [(568, 320), (600, 280), (640, 300), (740, 360), (1024, 480)]
-  (upright[..] + sideways).filter(((width, height)) => {
+  windows.filter(((width, height)) => {
     tab.resize(width, height)
     window = BoundingBox { x: 0, y: 0, width: F64(width), height: F64(height) }
     buttons = tab.bounding_boxes(css("button"))
@@ -91,6 +94,35 @@ test "every button and figure fits every window, with a high score"
   tab.reload()
   expect tab.is_visible("Best: 17,020")
   expect (in_play, cramped_windows(tab)) == ([], [])
+}
+
+// The windows in which the wind's words are off the screen, out of their gauge or over each other.
+fn muddled_windows(tab: BrowserTab) -> List<(Int, Int)> {
+  windows.filter(((width, height)) => {
+    tab.resize(width, height)
+    window = BoundingBox { x: 0, y: 0, width: F64(width), height: F64(height) }
+    gauges = tab.bounding_boxes(css(".gauge"))
+    lines = tab.bounding_boxes(css(".hint, .outlook, .caption")) + [gauges[0]]
+    not lines.all(box => is_inside(box, window))
+      or [1, 2, 3].any(i => lines[i - 1].y + lines[i - 1].height > lines[i].y + 0.5)
+      or not tab.bounding_boxes(css(".in-gust")).all(box => gauges.any(it => is_inside(box, it)))
+  })
+}
+
+test "a gust's warnings and its caption fit every window"
+    with Roots = EchoRoots {}, Winds = PlainWinds {} {
+  set_time_limit(3m)
+  tab = begin("Drizzle")
+  for at in [0; 9][..] + [1, 4] { drop_on(tab, at) }
+  steer(tab, 1)
+  expect tab.is_visible("Would snap the wire (44 kg)") and tab.count(css(".past-limit")) == 1
+  expect muddled_windows(tab) == []
+
+  tab.resize(1280, 800)
+  tab.click(css(".gauge:nth-child(2) button"))
+  drop_on(tab, 4)
+  expect tab.has_text(css(".caption"), "gust blew the loose ice off")
+  expect muddled_windows(tab) == []
 }
 
 test "clicking about at random breaks nothing" {
