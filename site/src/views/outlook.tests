@@ -28,3 +28,10 @@ test "nothing is forecast once the night is lost" {
   drop_on(tab, 0)
   expect outlook(tab).is_empty()
 }
+
+test "How to play explains gusts" {
+  tab = begin("Drizzle")
+  tab.click("How to play")
+  expect tab.has_text(css("dialog"), "A gust strikes on each hour from 8 pm to 5 am")
+  expect tab.has_text(css("dialog"), "scores 20 times its force for each layer")
+}

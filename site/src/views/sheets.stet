@@ -86,6 +86,18 @@ view Help() {
         "UNHELPFULLY, but HELPING is a dead end."
       </li>
       <li>
+        <b>"Read the forecast. "</b>
+        "A gust strikes on each hour from 8 pm to 5 am, just after a piece lands, and you’re told six "
+        "pieces ahead. The first is 4 kg, and each is 2 kg more. For that moment it adds its force to "
+        "the marked span, and half to each neighbor. Their gauges show what they’d bear, with a "
+        "warning sign if that’s past the limit. When it’s one piece away, red counts the wind too."
+      </li>
+      <li>
+        <b>"Ride it out. "</b>
+        "If the wire holds, the gust blows the loose ice off its span, and scores 20 times its force "
+        "for each layer of the word there. So it pays to leave a heavy word in its path."
+      </li>
+      <li>
         <b>"Last until dawn. "</b>
         "That’s 72 pieces, and they fall ever faster. Each visit that you have left is worth 250."
       </li>
