@@ -126,6 +126,14 @@ test "a gust's loose ice flies off, or with less motion fades where it sat" {
   expect find_y(tab, span_x(0) + 10.0, 300, 370, is_gray) is none
 }
 
+test "a gust that snaps the wire leaves the loose ice to fall with its word" {
+  tab = begin("Ice storm")
+  for at in [2, 4, 4, 4][..] + [0; 8] { drop_on(tab, at) }
+  wait(1.5s)
+  expect tab.has_text(css(".caption"), "in a gust")
+  expect find_y(tab, span_x(0) + 10.0, 520, 560, is_gray) is not none
+}
+
 test "a gauge's bar shows its load and its drag to scale" {
   tab = begin("Drizzle")
   for at in [0, 0, 1] { drop_on(tab, at) }

@@ -82,7 +82,7 @@ fn paint_hanging_word(pen: Pen, on: Stage, scene: Scene, at: Position, span: Spa
   pen.restore()
 }
 
-// The word crashes to the road, and the two halves of the wire swing down, spitting sparks.
+// The word and its ice crash to the road, and the halves of the wire swing down, spitting sparks.
 fn paint_break(pen: Pen, on: Stage, scene: Scene, at: Position, span: Span) {
   age = scene.seconds_since_ending
   hook = scene.word_point(on, at)
@@ -95,6 +95,10 @@ fn paint_break(pen: Pen, on: Stage, scene: Scene, at: Position, span: Span) {
   }
 
   drop = min(age * age * 2.0, 1.0)
+  var fallen = loose_ice.pile(on, scene, at, span.loose)
+  for edit perch in fallen { perch.top.y += (road_y - 44.0 - hook.y) * drop }
+  loose_ice.paint(pen, fallen)
+
   pen.save()
   pen.translate(hook.x, mix(hook.y, road_y - 44.0, drop))
   pen.rotate(drop * 0.16)
