@@ -94,8 +94,8 @@ pub fn ending(night: Game, how: Ending) -> Text {
     :snapped(at) => {
       span = "the span that held {night.line.spans[at].word.spelling}"
       (strain, limit) = (night.line.strain(at), night.weather.limit)
-      weight = if night.wind_on(at) > 0 {
-        "in a gust, under {strain} kg of ice and {night.wind_on(at)} kg of wind"
+      weight = if night.gusts.push(at) > 0 {
+        "in a gust, under {strain} kg of ice and {night.gusts.push(at)} kg of wind"
       } else {
         "under {strain} kg"
       }
@@ -107,9 +107,9 @@ pub fn ending(night: Game, how: Ending) -> Text {
 }
 
 pub fn gust_tally(night: Game) -> Text {
-  if night.gusts_ridden_out == 0 { return "No gust was ridden out." }
-  gusts = night.gusts_ridden_out.with_noun("gust", "gusts")
-  "You rode out {gusts}, for {night.gust_points.with_commas()} points."
+  if night.gusts.ridden_out == 0 { return "No gust was ridden out." }
+  gusts = night.gusts.ridden_out.with_noun("gust", "gusts")
+  "You rode out {gusts}, for {night.gusts.points.with_commas()} points."
 }
 
 // For a night in which no word was knocked off.

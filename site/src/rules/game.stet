@@ -7,7 +7,7 @@ import ./families { Family, longest_form }
 import ./line { Line, Position, Row, Span, positions, span_count }
 import ./pieces { Piece }
 import ./weather { Weather }
-import ./wind { Forecast, Gust, Strike, Track }
+import ./wind { Forecast, Gust, Strike, Tally, Track }
 import ./word { Word }
 
 // The night runs from 6 pm to 6 am, and a piece lands every ten minutes.
@@ -29,11 +29,8 @@ pub type Game {
   pub readonly crew_visits: Int,
   // The full words that have been knocked off, in order.
   pub readonly shed: List<Word> = [],
-  pub readonly gusts_ridden_out: Int = 0,
-  // The part of the score that came from them.
-  pub readonly gust_points: Int = 0,
-  // The gust that snapped the wire, if one did.
-  fatal_gust: Gust? = none,
+  pub readonly gusts: Tally = Tally(),
+  // These are from words, and the gusts have their own.
   points: Int = 0,
   deck: Deck,
   track: Track,
@@ -47,16 +44,18 @@ pub type Game {
   claim if @falling is none and @landed < pieces_per_night {
     every piece: Piece { not @line.takes(piece) }
   }
+  claim @gusts.blames_fairly(@line, @weather.limit)
   // No layer is paid for twice, so a night's visits and points can't be run up without end.
   claim 3 * @shed.size + @line.layer_count() <= @landed
   claim 0 <= @crew_visits <= @weather.crew_visits + @shed.size
-  claim 0 <= 6 * @gusts_ridden_out <= @landed
-    and 0 <= @gust_points <= 20 * 22 * 3 * @gusts_ridden_out
-  claim 0 <= @points - @gust_points <= 30 * @landed + 50 * longest_form * span_count * @shed.size
+  claim 6 * @gusts.ridden_out <= @landed
+  claim 0 <= @points <= 30 * @landed + 50 * longest_form * span_count * @shed.size
 
 pub fn Game.new(weather: Weather, deck: Deck, track: Track, seed: Int) -> Game {
   claim result.weather == weather and result.crew_visits == weather.crew_visits
   claim result.landed == 0 and result.points == 0 and result.shed.is_empty()
+  claim result.track == track and result.gusts.fatal is none
+  claim result.gusts.ridden_out == 0 and result.gusts.points == 0
   claim every at in 0..span_count {
     result.line.spans[at].is_bare() and result.line.spans[at].word.family == deck[at]
   }
@@ -70,9 +69,11 @@ pub fn Game.new(weather: Weather, deck: Deck, track: Track, seed: Int) -> Game {
 }
 
 pub fn Game.score(self) -> Int {
-  claim result == @points + (if @ending() == :dawn { 250 * @crew_visits } else { 0 })
+  claim result
+    == @points + @gusts.points + (if @ending() == :dawn { 250 * @crew_visits } else { 0 })
 
-  @points + (if @ending() is some(:dawn) { @crew_visits * points_per_spare_visit } else { 0 })
+  bonus = if @ending() is some(:dawn) { @crew_visits * points_per_spare_visit } else { 0 }
+  @points + @gusts.points + bonus
 }
 
 // How much of the night has passed, from 0 to 1.
@@ -87,23 +88,15 @@ pub fn Game.clock(self) -> Text {
   "{hour}:{(minutes % 60).zero_pad(2)} {if minutes < 12 * 60 { "am" } else { "pm" }}"
 }
 
-// The wind pulls on a span only as it strikes, so this is 0 unless the night ended at that moment.
-pub fn Game.wind_on(self, at: Position) -> Int {
-  if @fatal_gust is some(gust) { gust.push(at) } else { 0 }
-}
-
-pub fn Game.strain(self, at: Position) -> Int {
-  claim result == @line.strain(at) + @wind_on(at)
-
-  @line.strain(at) + @wind_on(at)
-}
+// This includes the wind if a gust snapped the wire.
+pub fn Game.strain(self, at: Position) -> Int { @line.strain(at) + @gusts.push(at) }
 
 // If several spans are past the limit, the one under most strain gives way.
 pub fn Game.snapped_span(self) -> Position? {
-  claim (result is none) == every at in 0..span_count { @strain(at) <= @weather.limit }
-  claim if result is some(at) { @strain(at) > @weather.limit }
+  claim (result is none) == every at in 0..span_count { @gusts.strain(@line, at) <= @weather.limit }
+  claim if result is some(at) { @gusts.strain(@line, at) > @weather.limit }
   claim if result is some(at) {
-    every other in 0..span_count { @strain(other) <= @strain(at) }
+    every other in 0..span_count { @gusts.strain(@line, other) <= @gusts.strain(@line, at) }
   }
 
   positions().filter(at => @strain(at) > @weather.limit).max_by(at => @strain(at))
@@ -137,11 +130,17 @@ pub fn Game.ending(self) -> Ending? {
 
 // The gust that's on its way, for as long as the night goes on.
 pub fn Game.forecast(self) -> Forecast? {
+  claim (result is not none) == (@ending() is none and 6 <= @landed < 66)
+  claim if result is not none { result == @track.forecast(@landed) }
+
   if @ending() is none { @track.forecast(@landed) } else { none }
 }
 
 // The gust that the next landing will bring.
 fn Game.imminent_gust(self) -> Gust? {
+  claim (result is not none) == (@forecast() is some(coming) and coming.pieces_away == 1)
+  claim if result is not none { result == @forecast()?.gust }
+
   coming = try @forecast()
   if coming.pieces_away == 1 { coming.gust } else { none }
 }
@@ -165,9 +164,11 @@ pub fn Game.is_at_risk(self, at: Position) -> Bool {
     0
   }
 
-  claim result == any piece: Piece { @strain(at) + push + piece.weight() > @weather.limit }
+  claim result == any piece: Piece {
+    @gusts.strain(@line, at) + push + piece.weight() > @weather.limit
+  }
 
-  gust = @imminent_gust() else @fatal_gust
+  gust = @imminent_gust() else @gusts.fatal
   @line.is_at_risk(at, @weather.limit - (gust?.push(at) else 0))
 }
 
@@ -202,33 +203,89 @@ pub fn Game.land(edit self, at: Position) -> Landing? {
   // The three layers score 10, 20 and 30, and loose ice scores nothing.
   claim if result is some(landing) {
     landing.points == (if landing.fits { 10 * @line.spans[at].word.layers.size } else { 0 })
-      and @points == old @points + landing.points + (landing.strike?.points else 0)
+      and @points == old @points + landing.points
       and @landed == old @landed + 1
+  }
+
+  // A gust strikes just when it was one piece away and the wire bore the landing.
+  spec due = old @forecast()
+  claim if result is some(landing) {
+    (landing.strike is not none)
+      == (due is some(coming)
+        and coming.pieces_away == 1
+        and every other in 0..span_count { landing.line.strain(other) <= @weather.limit })
+  }
+
+  claim if result is some(landing) {
+    @gusts.has_counted(old @gusts, landing.strike)
+      and if landing.strike is some(strike) {
+        due?.gust == strike.gust and strike.is_between(landing.line, @line, @weather.limit)
+      } else {
+        @line == landing.line
+      }
+  }
+
+  // A forecast only ever counts down. A new one is six pieces away, and for another span.
+  claim if result is not none and @forecast() is some(next) {
+    if due is some(coming) and coming.pieces_away > 1 {
+      next.gust == coming.gust and next.pieces_away == coming.pieces_away - 1
+    } else {
+      next.pieces_away == 6 and due?.gust.at != next.gust.at
+    }
+  }
+
+  // The wire is left whole just when it bore the ice, and any gust that struck.
+  claim if result is some(landing) {
+    (every other in 0..span_count { @gusts.strain(@line, other) <= @weather.limit })
+      == if landing.strike is some(strike) {
+        strike.is_ridden_out
+      } else {
+        every other in 0..span_count { landing.line.strain(other) <= @weather.limit }
+      }
+  }
+
+  // No span ever goes past the limit without having been red first.
+  claim if result is not none {
+    every other in 0..span_count {
+      (old self).is_at_risk(other) or @gusts.strain(@line, other) <= @weather.limit
+    }
   }
 
   claim if result is not none and @falling is some(next) { @line.finds_kind(next) }
   claim @weather == old @weather and @crew_visits == old @crew_visits and @shed == old @shed
-  claim @deck == old @deck and @next_root == old @next_root
+  claim @deck == old @deck and @next_root == old @next_root and @track == old @track
 
   if @ending() is not none { return none }
   piece = try @falling
-  due = @imminent_gust()
-  fits = @line.receive(at, piece)
-  points = if fits { points_per_layer * @line.spans[at].word.layers.size } else { 0 }
-  @points += points
-  @landed += 1
-
-  iced = copy @line
-  bears_ice = positions().all(other => iced.strain(other) <= @weather.limit)
-  var strike: Strike? = none
-  if bears_ice and due is some(gust) {
-    struck = gust.strike(edit @line, @weather.limit)
-    if struck.is_ridden_out { @gusts_ridden_out += 1 } else { @fatal_gust = gust }
-    @gust_points += struck.points
-    @points += struck.points
-    strike = struck
+  prove @gusts.fatal is none
+  imminent = @imminent_gust()
+  prove every other in 0..span_count {
+    @is_at_risk(other)
+      or @line.strain(other) + piece.weight() + (imminent?.push(other) else 0) <= @weather.limit
   }
 
+  fits = @line.receive(at, piece)
+  points = if fits { points_per_layer * @line.spans[at].word.layers.size } else { 0 }
+  iced = copy @line
+  prove iced.layer_count() <= (old @line).layer_count() + 1
+  prove fits == (old @line).spans[at].word.takes(piece)
+  prove iced.spans[at].has_received((old @line).spans[at], piece)
+  prove iced.spans[at].load() == old @line.spans[at].load() + piece.weight()
+  prove every other in 0..span_count {
+    other == at or iced.spans[other] == (old @line).spans[other]
+  }
+
+  prove every other in 0..span_count {
+    iced.strain(other) <= (old @line).strain(other) + piece.weight()
+  }
+
+  strike = @gusts.meet(imminent, edit @line, @weather.limit)
+  prove every other in 0..span_count {
+    (old self).is_at_risk(other) or @gusts.strain(@line, other) <= @weather.limit
+  }
+
+  @points += points
+  @landed += 1
   @falling = if @landed < pieces_per_night { cloud.next_piece(@line, edit @rng) } else { none }
   Landing { piece, fits, points, line: iced, strike }
 }
@@ -280,6 +337,10 @@ pub fn Game.knock(edit self, at: Position) -> Knock {
   claim result == old @offer(at)
   claim if not result.is_allowed() { identical(self, old self) }
   claim @weather == old @weather and @landed == old @landed and @deck == old @deck
+
+  // No knock moves a gust, puts it off or brings one on.
+  claim @track == old @track and @gusts == old @gusts
+  claim @ending() is not none or @forecast() == old @forecast()
 
   claim every other in 0..span_count {
     if result.is_allowed() and falls_with(before, at, other) {
@@ -345,6 +406,7 @@ pub fn Game.knock(edit self, at: Position) -> Knock {
 
 // If the falling piece fitted only a word that has gone, another takes its place.
 fn Game.rehang(edit self, row: [Position]) {
+  proved require @gusts.fatal is none
   proved require every later in 0..row.size {
     every earlier in 0..later { row[earlier] < row[later] }
   }

@@ -162,15 +162,15 @@ test "a span at its limit rides out a gust, which takes its loose ice and pays f
   expect landing.line.spans.map(span => span.load()) == [0, 6, 14, 6, 0]
   expect landing.strike == Strike { gust, is_ridden_out: true, blown: [:re], points: 640 }
   expect strains(game) == [3, 11, 16, 11, 3] and game.ending() is none
-  expect (game.score(), game.gusts_ridden_out, game.gust_points) == (650, 1, 640)
+  expect (game.score(), game.gusts.ridden_out, game.gusts.points) == (650, 1, 640)
 }
 
 test "a gust that snaps the wire does nothing else" {
   var game = before_two_am(:dis)
   _ = game.land(3)
-  expect game.ending() == :snapped(2) and (game.line.strain(2), game.wind_on(2)) == (22, 16)
+  expect game.ending() == :snapped(2) and (game.line.strain(2), game.gusts.push(2)) == (22, 16)
   expect game.line.spans[2].loose == [:dis] and game.forecast() is none
-  expect (game.score(), game.gusts_ridden_out, game.gust_points) == (10, 0, 0)
+  expect (game.score(), game.gusts.ridden_out, game.gusts.points) == (10, 0, 0)
   expect game.knock(2) == :nothing_to_do and game.land(0) is none
 }
 
@@ -181,7 +181,7 @@ test "a gust can snap a neighbor, unless its word is knocked off in time" {
 
   _ = knocked.knock(1)
   _ = knocked.land(2)
-  expect knocked.ending() is none and (knocked.gusts_ridden_out, knocked.gust_points) == (1, 0)
+  expect knocked.ending() is none and (knocked.gusts.ridden_out, knocked.gusts.points) == (1, 0)
 }
 
 test "the span that snaps is the one under most strain with the wind, and the first of a tie" {
@@ -221,8 +221,8 @@ test "no gust comes if the landing snaps the wire, on its span or far from it" {
   var game = before_gust(:storm, 12, spans, :ness)
   landing = game.land(at) else panic("nothing landed")
   expect landing.strike is none and game.line.spans[at].loose == [:ness, :ness, :re, :ness]
-  expect game.ending() == :snapped(at) and (game.strain(at), game.wind_on(at)) == (34, 0)
-  expect game.gusts_ridden_out == 0 and game.forecast() is none
+  expect game.ending() == :snapped(at) and (game.strain(at), game.gusts.push(at)) == (34, 0)
+  expect game.gusts.ridden_out == 0 and game.forecast() is none
 }
 
 fn real_night(weather: Weather, edit rng: Rng) -> Game {
@@ -260,7 +260,7 @@ test "a careful player sees the dawn" (seed: u16) {
     }
   }
 
-  expect game.ending() == :dawn and game.gusts_ridden_out == 10
+  expect game.ending() == :dawn and game.gusts.ridden_out == 10
 }
 
 // What each span bears under these loads, with a gust of this force on `target`.
@@ -334,7 +334,7 @@ test "a reckless player's night ends, and the books balance" (
 
     expect game.line.spans.map(span => span.word.family.root) == hung
     expect game.line.spans.map(span => span.load()) == fallen and game.crew_visits == visits
-    expect (game.gusts_ridden_out, game.gust_points) == (ridden_out, gust_score)
+    expect (game.gusts.ridden_out, game.gusts.points) == (ridden_out, gust_score)
     pulls = model_strains(fallen, target, wind)
     worst = pulls.max() else panic("a line has spans")
     expect game.snapped_span() == (if worst > weather.limit { pulls.find(worst) } else { none })
