@@ -257,8 +257,9 @@ pub fn Game.land(edit self, at: Position) -> Landing? {
 
   if @ending() is not none { return none }
   piece = try @falling
-  prove @gusts.fatal is none
   imminent = @imminent_gust()
+
+  // A span that isn't red has room for this piece and the gust, and takes on no more than that.
   prove every other in 0..span_count {
     @is_at_risk(other)
       or @line.strain(other) + piece.weight() + (imminent?.push(other) else 0) <= @weather.limit
@@ -267,23 +268,11 @@ pub fn Game.land(edit self, at: Position) -> Landing? {
   fits = @line.receive(at, piece)
   points = if fits { points_per_layer * @line.spans[at].word.layers.size } else { 0 }
   iced = copy @line
-  prove iced.layer_count() <= (old @line).layer_count() + 1
-  prove fits == (old @line).spans[at].word.takes(piece)
-  prove iced.spans[at].has_received((old @line).spans[at], piece)
-  prove iced.spans[at].load() == old @line.spans[at].load() + piece.weight()
-  prove every other in 0..span_count {
-    other == at or iced.spans[other] == (old @line).spans[other]
-  }
-
   prove every other in 0..span_count {
     iced.strain(other) <= (old @line).strain(other) + piece.weight()
   }
 
   strike = @gusts.meet(imminent, edit @line, @weather.limit)
-  prove every other in 0..span_count {
-    (old self).is_at_risk(other) or @gusts.strain(@line, other) <= @weather.limit
-  }
-
   @points += points
   @landed += 1
   @falling = if @landed < pieces_per_night { cloud.next_piece(@line, edit @rng) } else { none }

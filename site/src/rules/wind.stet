@@ -6,7 +6,7 @@ import ./line { Line, Position, positions, span_count }
 import ./pieces { Piece }
 
 // One strikes on each hour from 8 pm to 5 am, and is forecast as the hour before it begins.
-pub const gusts_per_night = 10
+const gusts_per_night = 10
 const pieces_per_hour = 6
 
 const first_force = 4
@@ -102,6 +102,7 @@ pub spec fn Tally.has_counted(self, before: Tally, struck: Strike?) -> Bool {
 
 // Lets a gust that's due strike, unless the ice has already snapped the wire.
 pub fn Tally.meet(edit self, due: Gust?, edit wire: Line, limit: Int) -> Strike? {
+  // A night has 72 pieces, so the tally can't overflow.
   proved require 6 * @ridden_out <= 72 and @fatal is none
   spec bears_ice = every at in 0..span_count { (old wire).strain(at) <= limit }
   claim (result is not none) == (due is not none and bears_ice)
