@@ -2,7 +2,8 @@
 
 A word game in a web page. Freezing rain is falling as prefixes and suffixes, and five root words
 hang from a power line. Steer each piece onto a word that it fits, and knock the word off at three
-layers, before its weight snaps the wire. Keep the town's lights on until dawn.
+layers, before its weight snaps the wire. Ride out the gusts, and keep the town's lights on until
+dawn.
 
 It's written in Stet, whose pages are experimental. It has been tried only in Chromium.
 
@@ -47,6 +48,9 @@ remembers your best scores and the forms that you've built, but not a night that
   drizzle's hint count the wind too.
 - **The report** gives the gusts ridden out and their points. If one snapped the wire, it gives the
   ice and the wind on the span that broke, which for a neighbor is half the force.
+- **Seeing it.** The wire swings, the loose ice flies and the wind howls, unless it's muted. With
+  reduced motion nothing swings, and the ice fades where it sat. The caption gives the gust's score
+  after what the piece made.
 
 These must always hold:
 
@@ -70,6 +74,7 @@ These must always hold:
   been hung among dead ends. If the crew takes the only word that it fits, a new piece replaces it.
 - **If nothing fits anywhere,** the rain waits for a span to be cleared. If none can be, the line
   has frozen and the night is lost.
+- **If two spans tie** for the most strain past the limit, the one on the left snaps.
 - **A night is 72 pieces.** At dawn, each spare crew visit scores 250.
 
 ## What's proved
@@ -89,16 +94,28 @@ These hold in every game, with any word families. The claims are in site/src/rul
 - **The falling piece fits at least one word,** when it appears and all the way down. When it
   appears, it also helps an unfinished word toward three layers, if any can get there.
 - **A landing** gives the span's word that one layer and keeps its loose ice, or else leaves the word
-  alone and adds the piece to the ice. It changes no other span, and scores as above.
+  alone and adds the piece to the ice. Until a gust strikes it changes no other span, and it scores
+  as above.
+- **Every gust strikes just as it was forecast.** A forecast appears six pieces ahead, at the times
+  and with the forces above, and never for the same span twice running. While the night goes on, each
+  landing counts it down by one, and no knock changes it. The gust strikes with the last of those
+  landings, unless that snapped the wire, and at no other time.
+- **A gust that's ridden out** takes all the loose ice off its own span and nothing off any other,
+  and scores as above. One that snaps the wire takes nothing and scores nothing. Neither changes a
+  word or the crew visits.
+- **The rules' warnings are right.** A span's strain in the gust is given just where the gust will
+  reach. A span is at risk just when some piece, with the gust if that's one piece away, would take it
+  past the limit. No span goes past the limit without having been at risk.
 - **A knock on a full word** is always allowed while the night goes on. It clears just the unbroken
   row of full words that it's in, and pays the points and visits above. No full word is taken down
   in any other way.
 - **The crew** comes for any other span that has ice, whenever a visit is left and the night goes on.
   It clears that span alone, for one visit and no points. Visits never go below zero.
 - A refused knock changes nothing. No knock adds weight, or replaces a piece that still fits.
-- The wire snaps just when some span's strain is past the limit. Dawn comes just when 72 pieces have
-  landed on a whole wire and no full word is left. The line freezes only if nothing fits and no span
-  can be cleared, and a game that hasn't ended always has a move to make.
+- The wire snaps just when some span's strain is past the limit, from ice alone or with a gust as it
+  strikes, and no span is under more strain than the one that snaps. Dawn comes just when 72 pieces
+  have landed on a whole wire and no full word is left. The line freezes only if nothing fits and no
+  span can be cleared, and a game that hasn't ended always has a move to make.
 - **The rules and the captions never panic,** and a landing or a knock always ends. So that no score
   can overflow, the build refuses a form of over 40 letters.
 
@@ -114,10 +131,13 @@ say that the page passes on the player's move, draws what the rules hold, or nev
 - Which words are dead ends. The claims go one piece at a time, and a test checks every listed word
   against the full words that it leads to.
 - That each word gets pieces equally often, the order of the roots, the clock, the speed of the fall
-  and each weather's figures. A careful and a reckless player each play many whole nights.
-- The page: its controls, figures, captions' wording, hints, saved records and phone layout. Tests
-  play to each of the three endings, and in several tabs at once. Others read the canvas's pixels for
-  the sag, the falling piece and the blackout.
+  and each weather's figures. A careful and a reckless player each play many whole nights, and the
+  reckless one's loads, gusts and score are checked against a plain model.
+- That gusts pick each span about equally often, and which span of a tie snaps.
+- The page: its controls, figures, forecast, gauges' warnings, captions' wording, hints, saved records
+  and phone layout. Tests play to each of the three endings, and in several tabs at once. Others read
+  the canvas's pixels for the sag, the falling piece, the forecast's mark, the flying ice and the
+  blackout.
 
 Outside the rules, some things are checked only as the page runs, such as that a deck has five roots
 and that a word can be split into tiles. A test splits every listed word.
