@@ -104,8 +104,8 @@ These hold in every game, with any word families. The claims are in site/src/rul
   and scores as above. One that snaps the wire takes nothing and scores nothing. Neither changes a
   word or the crew visits.
 - **The rules' warnings are right.** A span's strain in the gust is given just where the gust will
-  reach. A span is at risk just when some piece, with the gust if that's one piece away, would take it
-  past the limit. No span goes past the limit without having been at risk.
+  reach. A span is at risk just when some piece, with the gust if that's one piece away, would take
+  it past the limit. No span goes past the limit without having been at risk.
 - **A knock on a full word** is always allowed while the night goes on. It clears just the unbroken
   row of full words that it's in, and pays the points and visits above. No full word is taken down
   in any other way.
@@ -134,10 +134,10 @@ say that the page passes on the player's move, draws what the rules hold, or nev
   and each weather's figures. A careful and a reckless player each play many whole nights, and the
   reckless one's loads, gusts and score are checked against a plain model.
 - That gusts pick each span about equally often, and which span of a tie snaps.
-- The page: its controls, figures, forecast, gauges' warnings, captions' wording, hints, saved records
-  and phone layout. Tests play to each of the three endings, and in several tabs at once. Others read
-  the canvas's pixels for the sag, the falling piece, the forecast's mark, the flying ice and the
-  blackout.
+- The page: its controls, figures, forecast, gauges' warnings, captions' wording, hints, saved
+  records and phone layout. Tests play to each of the three endings, and in several tabs at once.
+  Others read the canvas's pixels for the sag, the falling piece, the forecast's mark, the flying ice
+  and the blackout.
 
 Outside the rules, some things are checked only as the page runs, such as that a deck has five roots
 and that a word can be split into tiles. A test splits every listed word.

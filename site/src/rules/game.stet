@@ -272,6 +272,8 @@ pub fn Game.land(edit self, at: Position) -> Landing? {
     iced.strain(other) <= (old @line).strain(other) + piece.weight()
   }
 
+  // The piece adds a layer at most, and the gust adds none.
+  prove iced.layer_count() <= (old @line).layer_count() + 1
   strike = @gusts.meet(imminent, edit @line, @weather.limit)
   @points += points
   @landed += 1
