@@ -12,6 +12,13 @@ It's written in Stet, whose pages are experimental. It has been tried only in Ch
     stet prove
     stet release        # writes the site to site/dist
 
+## A question for the owner
+
+**What should the hook do when its piece no longer fits any word?** The hook's ticket would let that
+piece fall, but SPEC.md says that every falling piece fits a word when it appears. That rule is kept:
+the hook is dimmed, and keeps its piece until some word can take it. So a rare piece can tie the hook
+up for a long time. The other way to keep the rule is to throw that piece away and send a new one.
+
 ## How to play
 
 | To | Keys | Mouse | Finger |
@@ -20,6 +27,7 @@ It's written in Stet, whose pages are experimental. It has been tried only in Ch
 | Drop | ↓ | Click | Tap the span that the piece is over |
 | Knock off a full word | ↑ | Click it, or its button | Tap it, or its button |
 | Call the crew for a smaller word | ↑ | Click its button | Tap its button |
+| Use the hook | H | Click the hook | Tap the hook |
 | Pause | Esc | The pause button | The pause button |
 
 A tap counts when the finger lifts, and a drag only steers. A held key acts once, unless it steers.
@@ -59,6 +67,24 @@ These must always hold:
 - A span's load is always the sum of the pieces on it, and the wind never changes a word.
 - The wire snaps only when some span is past the limit, from ice alone or with a gust as it strikes.
 
+## The hook
+
+- **Using it** hangs the falling piece on it, in any weather. If it was empty, a new piece comes,
+  chosen as usual. Otherwise the piece that hung there falls in its place. Either one starts from the
+  top, over the span that you were aiming at, and lands and scores like any other.
+- **It can't be used** again until a piece has landed, or while nothing is falling, or while its own
+  piece fits no word on the line. It's then dimmed, and trying it changes only the caption, which
+  says why. While the game is paused, H does nothing.
+- **A piece on the hook** weighs nothing, stays there through gusts, knocks and crew visits, and
+  scores nothing at dawn. Each night starts with the hook empty.
+- **It isn't a landing,** so a night is still 72 landings, and no gust comes any nearer.
+
+These must always hold:
+
+- The hook holds one piece at most, and is used at most once between one landing and the next.
+- Using the hook never changes a word, a load, the score, the clock, the crew visits or the forecast.
+- Every falling piece fits at least one word when it appears, even if it comes off the hook.
+
 ## Where the brief was silent
 
 - **Is HAPPY a root?** Here the root is HAP, since UNHAPPINESS would otherwise have only two layers.
@@ -72,6 +98,7 @@ These must always hold:
   layers, the piece helps one of them. A piece stays through a knock so long as it fits some word,
   and may then help none: the crew may have taken the word that it helped, or a new root may have
   been hung among dead ends. If the crew takes the only word that it fits, a new piece replaces it.
+  A piece that comes off the hook is the player's choice, so it has to fit a word but needn't help it.
 - **If nothing fits anywhere,** the rain waits for a span to be cleared. If none can be, the line
   has frozen and the night is lost.
 - **If two spans tie** for the most strain past the limit, the one on the left snaps.
