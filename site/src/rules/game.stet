@@ -25,6 +25,9 @@ pub type Game {
   pub readonly weather: Weather,
   pub readonly line: Line,
   pub readonly falling: Piece?,
+  pub readonly hooked: Piece? = none,
+  // Whether the hook has been used since the last landing.
+  pub readonly is_hook_spent: Bool = false,
   pub readonly landed: Int = 0,
   pub readonly crew_visits: Int,
   // The full words that have been knocked off, in order.
@@ -54,6 +57,7 @@ pub type Game {
 pub fn Game.new(weather: Weather, deck: Deck, track: Track, seed: Int) -> Game {
   claim result.weather == weather and result.crew_visits == weather.crew_visits
   claim result.landed == 0 and result.points == 0 and result.shed.is_empty()
+  claim result.hooked is none and not result.is_hook_spent
   claim result.track == track and result.gusts.fatal is none
   claim result.gusts.ridden_out == 0 and result.gusts.points == 0
   claim every at in 0..span_count {
@@ -255,6 +259,9 @@ pub fn Game.land(edit self, at: Position) -> Landing? {
   claim @weather == old @weather and @crew_visits == old @crew_visits and @shed == old @shed
   claim @deck == old @deck and @next_root == old @next_root and @track == old @track
 
+  // A landing frees the hook, and neither it nor its gust disturbs the piece there.
+  claim @hooked == old @hooked and (result is none or not @is_hook_spent)
+
   if @ending() is not none { return none }
   piece = try @falling
   imminent = @imminent_gust()
@@ -277,6 +284,7 @@ pub fn Game.land(edit self, at: Position) -> Landing? {
   strike = @gusts.meet(imminent, edit @line, @weather.limit)
   @points += points
   @landed += 1
+  @is_hook_spent = false
   @falling = if @landed < pieces_per_night { cloud.next_piece(@line, edit @rng) } else { none }
   Landing { piece, fits, points, line: iced, strike }
 }
@@ -328,6 +336,7 @@ pub fn Game.knock(edit self, at: Position) -> Knock {
   claim result == old @offer(at)
   claim if not result.is_allowed() { identical(self, old self) }
   claim @weather == old @weather and @landed == old @landed and @deck == old @deck
+  claim @hooked == old @hooked and @is_hook_spent == old @is_hook_spent
 
   // No knock moves a gust, puts it off or brings one on.
   claim @track == old @track and @gusts == old @gusts
@@ -431,6 +440,71 @@ fn Game.rehang(edit self, row: [Position]) {
 
   still_fits = @falling is some(piece) and @line.takes(piece)
   if not still_fits and @landed < pieces_per_night { @falling = cloud.next_piece(@line, edit @rng) }
+}
+
+// What using the hook does. `freed` is the piece that hung there. The last three are refusals.
+pub type Hooking =
+  | hang(piece: Piece, freed: Piece?)
+  | nothing_falling
+  | must_land_first
+  | fits_nowhere(Piece)
+
+pub fn Hooking.is_allowed(self) -> Bool { self is :hang(_, _) }
+
+// What `use_hook` would do now.
+pub fn Game.hook_offer(self) -> Hooking {
+  spec is_falling = @ending() is none and @falling is not none
+  spec is_stranded = @hooked is some(held) and not @line.takes(held)
+  claim (result is :hang(_, _)) == (is_falling and not @is_hook_spent and not is_stranded)
+  claim if result is :hang(piece, freed) { @falling == piece and @hooked == freed }
+
+  // A refusal gives a true reason.
+  claim (result is :nothing_falling) == not is_falling
+  claim if result is :must_land_first { @is_hook_spent }
+  claim if result is :fits_nowhere(held) { @hooked == held and is_stranded }
+
+  if @ending() is not none { return :nothing_falling }
+  piece = @falling else return :nothing_falling
+  if @is_hook_spent { return :must_land_first }
+
+  // Every falling piece has to fit a word, and the line may have changed since this one was hung.
+  if @hooked is some(held) and not @line.takes(held) { return :fits_nowhere(held) }
+  :hang(piece, @hooked)
+}
+
+// Hangs the falling piece on the hook. The one that hung there falls instead, or else a new one.
+pub fn Game.use_hook(edit self) -> Hooking {
+  claim terminates
+  claim result == old @hook_offer()
+  claim if not result.is_allowed() { identical(self, old self) }
+  claim if result.is_allowed() {
+    @hooked == old @falling and @is_hook_spent and not old @is_hook_spent
+  }
+
+  claim if result.is_allowed() {
+    @falling is some(next)
+      and if old @hooked is some(held) { next == held } else { @line.finds_kind(next) }
+  }
+
+  claim identical(self, Game {
+    ..old self,
+    falling: @falling,
+    hooked: @hooked,
+    is_hook_spent: @is_hook_spent,
+    rng: @rng,
+  })
+
+  // It never ends the night, changes the score or dodges a gust.
+  claim @ending() == old @ending() and @score() == old @score() and @forecast() == old @forecast()
+
+  hooking = @hook_offer()
+  if hooking is :hang(piece, freed) {
+    @falling = if freed is none { cloud.next_piece(@line, edit @rng) } else { freed }
+    @hooked = piece
+    @is_hook_spent = true
+  }
+
+  hooking
 }
 
 // A player is never left in a game that goes on with no move to make.

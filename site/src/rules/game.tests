@@ -225,6 +225,88 @@ test "no gust comes if the landing snaps the wire, on its span or far from it" {
   expect game.gusts.ridden_out == 0 and game.forecast() is none
 }
 
+test "the empty hook takes the falling piece, and a new one comes" {
+  var game = Game(each(Weather.all), plain_deck(), plain_track(), 1)
+  expect game.hooked is none and game.use_hook() == :hang(:ful, none)
+  expect game.hooked == :ful and game.falling == :ful
+  expect (game.score(), game.clock(), strains(game)) == (0, "6:00 pm", [0, 0, 0, 0, 0])
+}
+
+// FUL is on the hook, and UN is falling toward a line that begins with HELPFUL.
+fn at_ten_past_six() -> Game {
+  var game = Game(:drizzle, plain_deck(), plain_track(), 1)
+  _ = game.use_hook()
+  _ = game.land(0)
+  Game { ..game, falling: :un }
+}
+
+test "a piece that comes off the hook lands and scores like any other" {
+  var game = at_ten_past_six()
+  expect game.use_hook() == :hang(:un, :ful) and (game.hooked, game.falling) == (:un, :ful)
+  _ = game.land(1)
+  expect game.use_hook().is_allowed() and game.falling == :un
+  _ = game.land(0)
+  expect (game.score(), game.clock(), game.crew_visits) == (40, "6:30 pm", 3)
+  expect game.line.spans.map(span => span.load()) == [10, 6, 0, 0, 0]
+}
+
+test "only a landing frees the hook, whether or not the piece fits" {
+  var game = at_ten_past_six()
+  _ = game.use_hook()
+  expect game.use_hook() == :must_land_first and (game.hooked, game.falling) == (:un, :ful)
+  expect game.knock(0) == :crew and game.use_hook() == :must_land_first
+  _ = game.land(1)
+  expect game.use_hook().is_allowed()
+  expect game.land(4)?.fits == false and game.use_hook().is_allowed()
+}
+
+test "the hook stays spent when the crew's visit replaces the falling piece" {
+  var game = Game { ..at_ten_past_six(), falling: :ful, hooked: :un }
+  _ = game.use_hook()
+  _ = game.knock(0)
+  expect game.falling == :ful and game.use_hook() == :must_land_first
+}
+
+test "the hook brings a gust no nearer, and keeps its piece through one" {
+  (faith, grace) = (span_of("FAITH", [:ful, :un]), span_of("GRACE", [:ful]))
+  spans = [span_of("HELP"), span_of("LAW"), faith, grace, span_of("TRUTH")]
+  var game = Game { ..before_gust(:drizzle, 66, spans, :ness), hooked: :ful }
+  _ = game.use_hook()
+  expect game.forecast() == Forecast { gust: Gust { at: 2, force: 22 }, pieces_away: 1 }
+  expect strains(game) == [0, 5, 13, 11, 3]
+  landing = game.land(0) else panic("nothing landed")
+  expect (landing.points, landing.strike?.points, game.hooked) == (10, some(880), :ness)
+}
+
+test "a hooked piece that fits no word stays there until one can take it" {
+  var game = Game { ..at_ten_past_six(), hooked: :ness }
+  expect game.use_hook() == :fits_nowhere(:ness) and (game.hooked, game.falling) == (:ness, :un)
+  _ = game.land(0)
+  expect game.use_hook().is_allowed() and game.falling == :ness
+}
+
+test "a hooked piece comes back if it fits, even if it leads only to a dead end" {
+  words = [built("HELP", [:less]), bare(), bare(), bare(), bare()]
+  var game = Game { ..game_with(words, :ful), hooked: :ness }
+  expect not game.line.spans.any(span => span.word.is_helped_by(:ness))
+  expect game.use_hook() == :hang(:ful, :ness)
+}
+
+test "the hook can't be used after the last piece, and what's on it scores nothing" {
+  words = [built("HELP", [:ful, :un]), built("LAW", [:ful]), bare(), bare(), bare()]
+  var game = Game { ..game_with(words, :ness), landed: 71, hooked: :un }
+  _ = game.land(0)
+  expect game.use_hook() == :nothing_falling and game.falling is none
+  _ = game.knock(0)
+  expect game.ending() == :dawn and game.score() == 30 + 650 + 3 * 250 and game.hooked == :un
+}
+
+test "the hook can't be used once the wire has snapped" {
+  var game = before_two_am(:dis)
+  _ = game.land(3)
+  expect game.use_hook() == :nothing_falling and game.hooked is none
+}
+
 fn real_night(weather: Weather, edit rng: Rng) -> Game {
   var deck = families.built_in
   rng.shuffle(edit deck)
@@ -277,11 +359,13 @@ fn model_strains(loads: [Int], target: Int, force: Int) -> List<Int> {
 }
 
 // This player drops and knocks anywhere, so their nights end badly in all sorts of ways. One who's
-// `is_tidy` mostly builds and sheds words, and so lasts until the stronger gusts.
+// `is_tidy` mostly builds and sheds words, and so lasts until the stronger gusts. One who
+// `uses_hook` tries it at any moment.
 test "a reckless player's night ends, and the books balance" (
   weather: Weather,
   seed: u16,
   is_tidy: Bool,
+  uses_hook: Bool,
 ) {
   var rng = random.new(seed)
   var game = real_night(weather, edit rng)
@@ -289,11 +373,24 @@ test "a reckless player's night ends, and the books balance" (
   var hung = deck[..5].map(family => family.root)
   var drawn = 5, score = 0, visits = Int(weather.crew_visits), fallen = List.filled(5, 0)
   var loose = List.filled(5, 0), landed = 0, ridden_out = 0, gust_score = 0
+  var hooked: Piece? = none, last_hooked_after = -1
   while game.ending() is none {
     (before, at) = (game.line.spans, rng.below(5))
     (word, slips) = (before[at].word, if is_tidy { 0.01 } else { 0.1 })
     var wind = 0, target = 0
-    if game.falling is some(piece)
+    if uses_hook and rng.chance(0.2) {
+      was_falling = copy game.falling
+      can_return =
+        hooked is none or (hooked is some(held) and before.any(it => it.word.takes(held)))
+      is_allowed = was_falling is not none and last_hooked_after < landed and can_return
+      expect game.use_hook().is_allowed() == is_allowed
+      if is_allowed {
+        expect if hooked is none { game.falling is not none } else { game.falling == hooked }
+        (hooked, last_hooked_after) = (was_falling, landed)
+      } else {
+        expect game.falling == was_falling
+      }
+    } else if game.falling is some(piece)
         and rng.chance(
           if word.is_helped_by(piece) or (word.takes(piece) and not is_tidy) { 1.0 } else { slips }
         ) {
@@ -335,6 +432,7 @@ test "a reckless player's night ends, and the books balance" (
     expect game.line.spans.map(span => span.word.family.root) == hung
     expect game.line.spans.map(span => span.load()) == fallen and game.crew_visits == visits
     expect (game.gusts.ridden_out, game.gusts.points) == (ridden_out, gust_score)
+    expect game.hooked == hooked and game.landed == landed
     pulls = model_strains(fallen, target, wind)
     worst = pulls.max() else panic("a line has spans")
     expect game.snapped_span() == (if worst > weather.limit { pulls.find(worst) } else { none })
