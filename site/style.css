@@ -25,7 +25,7 @@ main.dark {
 
 main {
   display: grid;
-  grid-template: minmax(0, 1fr) minmax(2.5rem, auto) minmax(6.75rem, auto) / minmax(0, 1fr);
+  grid-template: minmax(0, 1fr) minmax(2.5rem, auto) minmax(6.75rem, auto) / minmax(0, 1fr) auto;
   height: 100dvh;
   outline: none;
   background: var(--night);
@@ -33,6 +33,11 @@ main {
   font-variant-numeric: tabular-nums;
   touch-action: manipulation;
 }
+
+/* The hook is beside the caption, and not in the picture, where it would hide things. */
+main > :not(dialog) { grid-column: 1 / -1; }
+main > .hook { grid-column: 2; width: 8.5rem; margin: 0.125rem 2vw 0.125rem 0; }
+main:has(> .hook) > .caption { grid-column: 1; }
 
 .stage { position: relative; container-type: size; user-select: none; }
 canvas { display: block; width: 100%; height: 100%; touch-action: none; }
@@ -53,6 +58,17 @@ canvas { display: block; width: 100%; height: 100%; touch-action: none; }
   text-align: center;
 }
 
+.tile {
+  margin-inline-end: 1px;
+  padding: 0.15em 0.25em;
+  border-radius: 0.25em;
+  font: 700 0.85rem ui-monospace, "SF Mono", Menlo, Consolas, monospace;
+}
+
+.tile-root { background: #f9cb7a; color: #3c2406; }
+.tile-prefix { background: #b0ecf8; color: #06364a; }
+.tile-suffix { background: #d6cefc; color: #261a63; }
+
 dialog::backdrop { background: rgb(4 7 20 / 0.25); }
 dialog h2 { outline: none; font-size: 1.9rem; }
 dialog.roomy { width: 44rem; max-width: calc(100vw - 1rem); }
@@ -60,7 +76,24 @@ dl.shortcuts { margin-top: 1rem; columns: 2; column-gap: 2.5rem; }
 dialog.book { width: 54rem; height: 46rem; }
 td.book-word { color: var(--lamp); font-weight: 700; }
 
-/* A phone on its side has little height to spare. */
+/* Where there's room, the caption stays under the middle span. */
+@media (width >= 75rem) and (height >= 30rem) {
+  main:has(> .hook) > .caption { padding-inline-start: calc(8.5rem + 4vw); }
+}
+
+/* The hook is tall enough for a finger. */
+@media (pointer: coarse) {
+  main > .hook { min-height: 2.75rem; }
+}
+
+/* The row has room for four lines of caption, so that the picture doesn't jump. */
+@media (width < 60rem) {
+  main > .hook { width: 3.5rem; min-height: 3.125rem; }
+}
+
+/* A phone on its side has little height to spare, so there the hook is at the edge. */
 @media (height < 30rem) {
   main { grid-template-rows: minmax(0, 1fr) minmax(1.4rem, auto) minmax(4.5rem, auto); }
+  main > :not(dialog) { grid-column: 1; }
+  main > .hook { grid-area: 1 / 2 / -1; align-self: center; width: 3.25rem; height: 6rem; margin: 0.25rem; }
 }

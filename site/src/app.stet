@@ -6,6 +6,7 @@ import ./roots { Roots, ShuffledRoots }
 import ./session
 import ./views/dashboard
 import ./views/hint
+import ./views/hook
 import ./views/outlook
 import ./views/report
 import ./views/sheets
@@ -56,7 +57,12 @@ view Page() {
     <p class="caption" role="status">
       if session.game is none { "Choose tonight’s weather." } else { "{session.caption}" }
     </p>
-    if session.game is some(game) { <dashboard.Gauges game={game}/> } else { <welcome.Forecast/> }
+    if session.game is some(game) {
+      <hook.Hook game={game}/>
+      <dashboard.Gauges game={game}/>
+    } else {
+      <welcome.Forecast/>
+    }
     <sheets.OpenSheet/>
     if session.shows_report and session.game is some(game) { <report.Report game={game}/> }
   </main>

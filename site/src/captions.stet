@@ -1,7 +1,7 @@
 // The sentences under the picture, which say what the last move did and what the wind will do.
 must not panic
 
-import ./rules/game { Ending, Game, Knock, pieces_per_night, points_per_spare_visit }
+import ./rules/game { Ending, Game, Hooking, Knock, pieces_per_night, points_per_spare_visit }
 import ./rules/line { Line, Position }
 import ./rules/pieces { Piece }
 import ./rules/wind { Strike }
@@ -57,6 +57,16 @@ pub fn knock(before: Line, at: Position, done: Knock) -> Text {
     :crew => "The crew took down {word.spelling}."
     :no_visits_left => "{word.spelling} needs three layers, since you have no crew visits left."
     :nothing_to_do => "There’s no ice on {word.spelling} yet."
+  }
+}
+
+pub fn hook(done: Hooking) -> Text {
+  match done {
+    :hang(piece, none) => "{piece.letters} is on the hook."
+    :hang(piece, some(freed)) => "{piece.letters} is on the hook, and {freed.letters} is falling."
+    :nothing_falling => "Nothing is falling, so the hook can’t be used."
+    :must_land_first => "A piece must land before the hook can be used again."
+    :fits_nowhere(held) => "{held.letters} fits no word now, so it stays on the hook until it does."
   }
 }
 

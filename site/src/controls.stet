@@ -1,24 +1,28 @@
 // The keys and the pointer.
 import widgets/shortcuts { Command }
 import ./rules/line { Position }
-import ./session
+import ./session { Turn }
 import ./stage
 
-pub type Action = left | right | drop | knock | pause
+pub type Action = left | right | drop | knock | hook | pause
 
 pub const commands: List<Command<Action>> = [
   Command { id: Action.left, label: "Steer left", keys: "left" },
   Command { id: Action.right, label: "Steer right", keys: "right" },
   Command { id: Action.drop, label: "Drop the piece", keys: "down" },
   Command { id: Action.knock, label: "Knock off, or call the crew", keys: "up" },
+  Command { id: Action.hook, label: "Use the hook", keys: "h" },
   Command { id: Action.pause, label: "Pause", keys: "escape" },
 ]
+
+// The hook's key is shown as a capital, so it works as one too.
+const capital_h = Command { id: Action.hook, label: "Use the hook", keys: "shift+h" }
 
 var listener = shortcuts.Listener()
 
 pub fn press_key(event: KeyEvent) {
-  if not session.is_running { return }
-  chosen = @listener.press(event, commands) else return
+  if session.game is none or session.sheet is not none { return }
+  chosen = @listener.press(event, commands + [capital_h]) else return
 
   // Holding a key down only steers.
   if event.repeat and chosen is not :left | :right { return }
@@ -27,7 +31,8 @@ pub fn press_key(event: KeyEvent) {
     :right => session.aim_at(session.aim + 1)
     :drop => session.drop()
     :knock => session.knock(session.aim)
-    :pause => session.open(:pause)
+    :hook => session.use_hook()
+    :pause => if session.is_running { session.open(:pause) }
   }
 }
 
@@ -36,10 +41,15 @@ pub fn press_key_in_dialog(event: KeyEvent) {
   if event.repeat and event.key == "Escape" { event.prevent_default() }
 }
 
+// Each of Enter's repeats would press the hook again.
+pub fn press_key_on_hook(event: KeyEvent) {
+  if event.repeat and event.key == "Enter" { event.prevent_default() }
+}
+
 type Move = drop | knock(Position)
 
-// A finger that has come down where a tap makes a move, after `landed` pieces.
-data Tap { finger: Int, x: F64, y: F64, move: Move, landed: Int }
+// A finger that has come down where a tap makes a move, during that `turn`.
+data Tap { finger: Int, x: F64, y: F64, move: Move, turn: Turn }
 
 // A finger that strays by more pixels than this is dragging.
 const wobble = 12.0
@@ -62,7 +72,7 @@ pub fn press_pointer(event: PointerEvent) {
   if event.button != 0 { return }
   move = move_under(event) else return session.aim_at(span_under(event))
   if event.touch or event.pen {
-    @tap = Tap { finger: event.id, x: event.x, y: event.y, move, landed: session.landed }
+    @tap = Tap { finger: event.id, x: event.x, y: event.y, move, turn: session.turn }
   } else {
     make(move)
   }
@@ -72,7 +82,7 @@ pub fn lift_pointer(event: PointerEvent) {
   held = @tap else return
   if held.finger != event.id { return }
   @tap = none
-  if held.landed == session.landed { make(held.move) }
+  if held.turn == session.turn { make(held.move) }
 }
 
 fn span_under(event: PointerEvent) -> Position { stage.span_under(event.x / event.width) }

@@ -18,6 +18,9 @@ const report_delay_seconds = 2.5
 
 pub type Sheet = pause | help | word_book
 
+// This changes whenever the falling piece lands or is hooked.
+pub data Turn { landed: Int, is_hook_spent: Bool }
+
 pub var game: Game? = none
 pub var aim: Position = 2
 pub var sheet: Sheet? = none
@@ -26,14 +29,18 @@ pub var scene = Scene()
 
 var fallen_seconds = 0.0
 var last_move = ""
-var last_move_had_gust = false
+var last_move_outlasts_lull = false
 
 // The time since a move was made or a sheet was closed.
 var quiet_seconds = 0.0
 
 pub live is_under_way = @game is some(game) and game.ending() is none
 pub live is_running = @is_under_way and @sheet is none
-pub live landed = @game?.landed else 0
+
+pub live turn = Turn {
+  landed: @game?.landed else 0,
+  is_hook_spent: @game?.is_hook_spent else false,
+}
 
 pub live shows_report =
   not @is_under_way and @sheet is none and @quiet_seconds >= report_delay_seconds
@@ -42,15 +49,16 @@ pub live has_settled = @quiet_seconds >= settling_seconds
 pub live caption = if @game is some(game) { caption_of(game) } else { @last_move }
 pub live subject = if @game is some(game) { subject_of(game) } else { showcase() }
 
-// A lull takes the place of the last move's caption, unless that has a gust's score to give.
+// A lull takes the place of the last move's caption, unless that gives a gust's score or says why
+// the hook can't be used.
 fn caption_of(night: Game) -> Text {
   lull = captions.lull(night) else return @last_move
-  if @last_move_had_gust { "{@last_move} {lull}" } else { lull }
+  if @last_move_outlasts_lull { "{@last_move} {lull}" } else { lull }
 }
 
 fn say(words: Text) {
   @last_move = words
-  @last_move_had_gust = false
+  @last_move_outlasts_lull = false
 }
 
 fn subject_of(night: Game) -> Subject {
@@ -128,7 +136,7 @@ fn show_strike(strike: Strike) {
   @scene.show(strike.gust.at, :gust(strike))
   if strike.is_ridden_out {
     @last_move += " {captions.gust(strike)}"
-    @last_move_had_gust = true
+    @last_move_outlasts_lull = true
   }
 }
 
@@ -141,6 +149,20 @@ pub fn knock(at: Position) {
   show_knock(before.line, at, done)
   say(captions.knock(before.line, at, done))
   if next.falling != before.falling { @fallen_seconds = 0.0 }
+}
+
+pub fn use_hook() {
+  if @sheet is not none { return }
+  before = @game else return
+  var next = copy before
+  done = next.use_hook()
+  say(captions.hook(done))
+  if done.is_allowed() {
+    move_to(next)
+    @fallen_seconds = 0.0
+  } else {
+    @last_move_outlasts_lull = true
+  }
 }
 
 fn move_to(next: Game) {

@@ -1,5 +1,5 @@
 // Most of these tests use the built-in families, as a player would.
-import test_tabs { BoundingBox, BrowserTab, css, open_tab, wait }
+import test_tabs { BoundingBox, BrowserTab, css, open_blank_tab, open_tab, wait }
 import ../player { EchoRoots, PlainWinds, begin, drop_on, figures, steer, words }
 import ../roots { Roots }
 import ../rules/families { Family }
@@ -123,6 +123,41 @@ test "a gust's warnings and its caption fit every window"
   drop_on(tab, 4)
   expect tab.has_text(css(".caption"), "gust blew the loose ice off")
   expect muddled_windows(tab) == []
+}
+
+fn are_apart(one: BoundingBox, other: BoundingBox) -> Bool {
+  one.x + one.width <= other.x
+    or other.x + other.width <= one.x
+    or one.y + one.height <= other.y
+    or other.y + other.height <= one.y
+}
+
+// Only NESS falls, and no piece is wider.
+data WideRoots {}
+
+WideRoots is Roots {
+  fn deck(self, _seed: Int) -> List<Family> {
+    List.filled(5, Family { root: "KIND", forms: ["KINDNESS"] })
+  }
+}
+
+test "in every window the hook is big enough to tap, shows its piece and covers nothing"
+    with Roots = WideRoots {} {
+  set_time_limit(2m)
+  tab = open_blank_tab()
+  tab.add_touch_screen()
+  tab.set_frame_rate(4)
+  tab.visit("/")
+  tab.click("Play Drizzle")
+  tab.press("h")
+  for (width, height) in windows {
+    tab.resize(width, height)
+    window = BoundingBox { x: 0, y: 0, width: F64(width), height: F64(height) }
+    hook = tab.bounding_box(css(".hook"))
+    expect hook.width >= 44.0 and hook.height >= 44.0 and is_inside(hook, window)
+    expect is_inside(tab.bounding_box(css(".hook .tile")), hook)
+    expect tab.bounding_boxes(css("canvas, .caption, .gauge")).all(box => are_apart(box, hook))
+  }
 }
 
 test "clicking about at random breaks nothing" {

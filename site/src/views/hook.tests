@@ -1,0 +1,172 @@
+import test_tabs { BrowserTab, css, open_blank_tab, wait }
+import ../player {
+  EchoRoots, PlainRoots, PlainWinds, begin, caption, drop_on, figures, knock_button, picture,
+  span_x, steer, words,
+}
+import ../roots { Roots }
+import ../rules/families { Family }
+import ../rules/samples { deck_of }
+import ../winds { Winds }
+
+with test_tabs, Roots = EchoRoots {}, Winds = PlainWinds {}
+
+fn name(tab: BrowserTab) -> Text { tab.name_of(css(".hook")) }
+
+fn is_dimmed(tab: BrowserTab) -> Bool { tab.attribute(css(".hook"), "aria-disabled") == "true" }
+
+fn press_h(tab: BrowserTab) {
+  tab.press("h")
+  wait(500ms)
+}
+
+test "H or a click hangs the falling piece on the empty hook, in every weather"
+    with Roots = PlainRoots {} {
+  (weather, visits, how) =
+    each(("Drizzle", "3", "h"), ("Freezing rain", "3", "click"), ("Ice storm", "2", "shift+h"))
+  tab = begin(weather)
+  expect name(tab) == "Hook, empty" and not is_dimmed(tab)
+  if how == "click" { tab.click("Hook, empty") } else { tab.press(how) }
+  expect name(tab) == "Hook, holding -FUL" and tab.texts(css(".hook .tile")) == ["-FUL"]
+  expect caption(tab) == "FUL is on the hook." and is_dimmed(tab)
+  expect picture(tab) == "-FUL is falling toward FAITH"
+  expect figures(tab) == ["0", "6:00 pm", visits]
+  expect tab.texts(css(".strain b")) == ["0", "0", "0", "0", "0"]
+}
+
+// Only HELP can be filled, so the rain brings FUL, UN and NESS in turn. The crew hangs MIND.
+data HelpRoots {}
+
+HelpRoots is Roots {
+  fn deck(self, _seed: Int) -> List<Family> {
+    deck_of(
+      "help helpful unhelpful unhelpfulness\n\nlaw lawful unlawful\n\n"
+        + "faith\n\ngrace\n\ntruth\n\nmind"
+    )
+  }
+}
+
+// FUL is on the hook, and UN is falling toward HELPFUL.
+fn play_until_ten_past_six() -> BrowserTab {
+  tab = begin("Drizzle")
+  press_h(tab)
+  drop_on(tab, 0)
+  tab
+}
+
+test "the hook swaps its piece for the falling one" with Roots = HelpRoots {} {
+  tab = play_until_ten_past_six()
+  expect picture(tab) == "UN- is falling toward HELPFUL" and not is_dimmed(tab)
+  press_h(tab)
+  expect name(tab) == "Hook, holding UN-" and picture(tab) == "-FUL is falling toward HELPFUL"
+  expect caption(tab) == "UN is on the hook, and FUL is falling."
+  steer(tab, 1)
+  expect tab.texts(css(".hint")) == ["LAWFUL, a dead end"]
+  drop_on(tab, 1)
+  press_h(tab)
+  drop_on(tab, 0)
+  expect words(tab) == "UNHELPFUL LAWFUL FAITH GRACE TRUTH"
+  expect figures(tab) == ["40", "6:30 pm", "3"]
+  expect tab.texts(css(".parts")).map(it => it.cut('+').0.trim())
+    == ["load 10", "load 6", "load 0", "load 0", "load 0"]
+}
+
+test "a landing frees the hook, and the crew doesn't" with Roots = HelpRoots {} {
+  is_click = each(false, true)
+  tab = play_until_ten_past_six()
+  press_h(tab)
+  if is_click { tab.click(css(".hook")) } else { tab.press("h") }
+  expect name(tab) == "Hook, holding UN-" and picture(tab) == "-FUL is falling toward HELPFUL"
+  expect caption(tab) == "A piece must land before the hook can be used again." and is_dimmed(tab)
+  tab.click(knock_button(0))
+  press_h(tab)
+  expect words(tab).starts_with("MIND ") and name(tab) == "Hook, holding UN-" and is_dimmed(tab)
+  drop_on(tab, 1)
+  expect not is_dimmed(tab)
+}
+
+test "a piece that fits no word stays on the hook, and the caption says so"
+    with Roots = HelpRoots {} {
+  tab = begin("Drizzle")
+  drop_on(tab, 0)
+  press_h(tab)
+  drop_on(tab, 0)
+  press_h(tab)
+  expect caption(tab) == "UN fits no word now, so it stays on the hook until it does."
+  expect is_dimmed(tab) and name(tab) == "Hook, holding UN-"
+  expect picture(tab) == "-NESS is falling toward UNHELPFUL"
+}
+
+test "a piece starts from the top when the hook is used, and not when it's refused" {
+  tab = begin("Ice storm")
+  wait(5.5s)
+  tab.press("h")
+  wait(3s)
+  tab.press("h")
+  wait(3.75s)
+  expect figures(tab)[1] == "6:00 pm"
+  wait(500ms)
+  expect figures(tab)[1] == "6:10 pm"
+
+  // This one comes off the hook, and a piece now takes a little under seven seconds.
+  wait(5s)
+  tab.press("h")
+  wait(6.5s)
+  expect figures(tab)[1] == "6:10 pm"
+  wait(750ms)
+  expect figures(tab)[1] == "6:20 pm"
+}
+
+test "H does nothing while the game is paused" {
+  tab = begin("Ice storm")
+  before = caption(tab)
+  tab.click(each("Pause", "How to play"))
+  tab.press("h")
+  tab.press("escape")
+  expect name(tab) == "Hook, empty" and caption(tab) == before
+}
+
+test "a held key uses the hook once, even if a piece lands meanwhile" {
+  key = each("h", "enter")
+  tab = begin("Ice storm")
+  tab.focus(css(".hook"))
+  tab.key_down(key)
+  expect is_dimmed(tab)
+  wait(8s)
+  tab.key_repeat(key)
+  expect figures(tab)[1] == "6:10 pm" and not is_dimmed(tab)
+}
+
+test "on a phone, a tap on the hook neither steers nor drops" {
+  tab = open_blank_tab()
+  tab.add_touch_screen()
+  (width, height) = each((390, 700), (740, 360))
+  tab.resize(width, height)
+  tab.set_frame_rate(4)
+  tab.visit("/")
+  tab.tap("Play Drizzle")
+  wait(1s)
+  tab.tap("Hook, empty")
+  wait(1s)
+  expect name(tab) == "Hook, holding RE-" and picture(tab) == "RE- is falling toward MAKE"
+  expect figures(tab) == ["0", "6:00 pm", "3"]
+  tab.tap(css(".hook"))
+  expect caption(tab) == "A piece must land before the hook can be used again."
+}
+
+test "a finger that rests while its piece is hooked doesn't drop the next" {
+  tab = begin("Drizzle")
+  tab.finger_down(css("canvas"), span_x(2), 130)
+  press_h(tab)
+  tab.finger_up()
+  expect name(tab) == "Hook, holding RE-" and figures(tab)[1] == "6:00 pm"
+}
+
+test "once the wire has snapped, the hook is dimmed and says why" {
+  tab = begin("Ice storm")
+  for _ in 0..9 { drop_on(tab, 0) }
+  tab.press("h")
+  expect is_dimmed(tab) and name(tab) == "Hook, empty"
+  expect caption(tab).starts_with("Nothing is falling, so the hook can’t be used. At 7:30 pm")
+  tab.press("escape")
+  expect not tab.is_visible("Resume")
+}
