@@ -170,3 +170,10 @@ test "once the wire has snapped, the hook is dimmed and says why" {
   tab.press("escape")
   expect not tab.is_visible("Resume")
 }
+
+test "How to play explains the hook, and lists its key" {
+  tab = begin("Drizzle")
+  tab.click("How to play")
+  expect tab.has_text(css("dialog li"), "Press H, or click or tap the hook")
+  expect tab.has_text(css("dialog dl"), "Use the hook")
+}

@@ -98,6 +98,12 @@ view Help() {
         "for each layer of the word there. So it pays to leave a heavy word in its path."
       </li>
       <li>
+        <b>"Put a piece by. "</b>
+        "Press H, or click or tap the hook, to hang the falling piece on it, where it weighs nothing. "
+        "The piece that hung there falls instead, or else a new one. The hook is dimmed until a piece "
+        "has landed, and while nothing is falling or its own piece fits no word."
+      </li>
+      <li>
         <b>"Last until dawn. "</b>
         "That’s 72 pieces, and they fall ever faster. Each visit that you have left is worth 250."
       </li>
