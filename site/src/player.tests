@@ -33,6 +33,10 @@ pub fn words(tab: BrowserTab) -> Text { tab.texts(css(".gauge .word")).join(" ")
 // The score, the clock and the crew visits.
 pub fn figures(tab: BrowserTab) -> List<Text> { tab.texts(css("header dd")) }
 
+pub fn score(tab: BrowserTab) -> Int {
+  figures(tab)[0].replace(",", "").to_int() else panic("there's no score")
+}
+
 pub fn picture(tab: BrowserTab) -> Text { tab.name_of(css("canvas")) }
 
 // In the usual window, this is the middle of a span.

@@ -1,5 +1,5 @@
 import test_tabs { BrowserTab, css, wait }
-import ../player { EchoRoots, PlainWinds, begin, caption, drop_on, figures, steer, words }
+import ../player { EchoRoots, PlainWinds, begin, caption, drop_on, figures, score, steer, words }
 import ../roots { Roots }
 import ../rules/families { Family }
 import ../rules/samples { deck_of }
@@ -46,10 +46,6 @@ LateRoots is Roots {
         + "grace graceful gracefulness ungracefulness"
     )
   }
-}
-
-fn score(tab: BrowserTab) -> Int {
-  figures(tab)[0].replace(",", "").to_int() else panic("there's no score")
 }
 
 fn play_until_ten_to_five() -> BrowserTab {

@@ -1,6 +1,6 @@
 import test_tabs { BrowserTab, css, open_blank_tab, wait }
 import ../player {
-  EchoRoots, PlainRoots, PlainWinds, begin, caption, drop_on, figures, knock_button, picture,
+  EchoRoots, PlainRoots, PlainWinds, begin, caption, drop_on, figures, knock_button, picture, score,
   span_x, steer, words,
 }
 import ../roots { Roots }
@@ -176,4 +176,83 @@ test "How to play explains the hook, and lists its key" {
   tab.click("How to play")
   expect tab.has_text(css("dialog li"), "Press H, or click or tap the hook")
   expect tab.has_text(css("dialog dl"), "Use the hook")
+}
+
+// The first four pieces go to FAITH and the two DOs, and stop. Sixty REs then pass through the
+// fourth span, and GRACE and HELP are hung in time for the night's 65th piece.
+data LateRoots {}
+
+LateRoots is Roots {
+  fn deck(self, _seed: Int) -> List<Family> {
+    deck_of(
+      "do redo\n\nlaw\n\nfaith faithful unfaithful\n\ndo redo\n\ntruth\n\n"
+        + "do redo reredo rereredo\n\n".repeat(20)
+        + "grace graceful gracefulness ungracefulness\n\nhelp helpful"
+    )
+  }
+}
+
+// FUL is on the hook, NESS is falling, and the last gust is one piece away.
+fn play_until_ten_to_five() -> BrowserTab {
+  tab = begin("Drizzle")
+  for _ in 0..4 {
+    bare_do = if words(tab).starts_with("DO ") { 0 } else { 3 }
+    drop_on(tab, if picture(tab).starts_with("RE-") { bare_do } else { 2 })
+  }
+
+  for _ in 0..20 {
+    tab.click(knock_button(3))
+    wait(500ms)
+    for _ in 0..3 { drop_on(tab, 3) }
+  }
+
+  for at in [3, 0] { tab.click(knock_button(at)) }
+  press_h(tab)
+  drop_on(tab, 3)
+  tab
+}
+
+test "the hook trades a heavy piece for a light one just before a gust" with Roots = LateRoots {} {
+  set_time_limit(3m)
+  tab = play_until_ten_to_five()
+  expect words(tab) == "HELP LAW UNFAITHFUL GRACEFUL TRUTH" and figures(tab)[1] == "4:50 am"
+  expect picture(tab) == "-NESS is falling toward GRACEFUL" and name(tab) == "Hook, holding -FUL"
+  before = score(tab)
+  press_h(tab)
+  expect tab.texts(css(".outlook")) == ["Gust of 22 kg on span 3, in 1 piece"]
+  expect tab.texts(css(".strain b")) == ["0", "5", "13", "11", "3"]
+  steer(tab, 0)
+  expect tab.texts(css(".hint")) == ["HELPFUL, a dead end"]
+  drop_on(tab, 0)
+  expect score(tab) == before + 10 + 880 and name(tab) == "Hook, holding -NESS"
+}
+
+// Only UN ever falls on these roots.
+data UndoRoots {}
+
+UndoRoots is Roots {
+  fn deck(self, _seed: Int) -> List<Family> { deck_of("do undo unundo ununundo\n\n".repeat(5)) }
+}
+
+test "a piece that's left on the hook never falls or scores, and is gone the next night"
+    with Roots = UndoRoots {} {
+  set_time_limit(3m)
+  tab = begin("Drizzle")
+  press_h(tab)
+  for piece in 1..=72 {
+    drop_on(tab, 0)
+    if piece % 3 == 0 and piece < 72 { tab.press("up") }
+  }
+
+  press_h(tab)
+  expect name(tab) == "Hook, holding UN-" and is_dimmed(tab)
+  expect picture(tab) == "Words hang from a power line, above a town"
+  expect caption(tab).starts_with("Nothing is falling, so the hook can’t be used. The rain has")
+  tab.press("up")
+  wait(3s)
+
+  // Each of 24 words scores 60 and 400. Two gusts add 1,440, and three spare visits add 750.
+  expect tab.texts(css("dialog h2, .total strong")) == ["The lights stayed on", "13,230"]
+  tab.click("Play again")
+  expect name(tab) == "Hook, empty" and not is_dimmed(tab)
 }
