@@ -1,9 +1,10 @@
 // What each move sets off. An effect's look depends only on its age.
 import browser
 import math { tau }
-import ../rules/line { Line }
+import ../rules/line { Line, Position, positions }
+import ../rules/pieces { Piece }
 import ../rules/word { Word }
-import ../scene { Scene }
+import ../scene { Effect, Scene }
 import ../stage { Point, Stage, cloud_y, road_y, wire_y }
 import ./brush { Pen, glow, mix, noise, phase, spike }
 import ./lettering
@@ -16,29 +17,26 @@ const peel_interval = 0.4
 const note_size = 22.0
 const note_rise = 44.0
 
+// A comma hangs this far below the baseline, as a share of the size.
+const note_descent = 0.2
+
 pub fn paint(pen: Pen, on: Stage, scene: Scene, wire: Line) {
-  large_size = min(44.0, on.span_width() / 3.6)
   for effect in scene.effects {
     (hook, age) = (scene.word_point(on, effect.at), effect.age)
-    loose = scene.blown_from(effect.at) + wire.spans[effect.at].loose
-    note = Point { x: on.middle(effect.at), y: note_y(loose_ice.pile(on, scene, effect.at, loose)) }
     match effect.kind {
       :landed(points) => {
         paint_streak(pen, hook, age)
         paint_shards(pen, hook, age, if points > 0 { "#e4fcff" } else { "#8d9ab3" })
-        paint_note(pen, note, if points > 0 { "+{points}" } else { "No fit" }, note_size, age)
       }
-      :shed(word, points) => {
-        paint_peeling(pen, on, hook, word, age)
-        paint_note(pen, note, "+{points.with_commas()}", large_size, age / 2.0)
-      }
+      :shed(word, _) => paint_peeling(pen, on, hook, word, age)
       :crew(word) => truck.paint(pen, on, hook, word, age)
-      // A gust's points follow the landing's, which may be on the same span.
-      :gust(strike) => if strike.points > 0 and age > 0.9 {
-        (text, rise) =
-          ("+{strike.points.with_commas()}", if scene.is_calm { 0.0 } else { note_rise })
-        paint_note(pen, note, text, large_size, (age - 0.9) / 1.3, rise: rise)
-      }
+      :gust(_) => {}
+    }
+  }
+
+  for at in positions() {
+    for (note, y) in stack_notes(on, scene, at, wire.spans[at].loose) {
+      paint_note(pen, note, on.middle(at), y)
     }
   }
 }
@@ -75,18 +73,56 @@ fn note_y(pile: [Perch]) -> F64 {
 }
 
 // It rises, and has faded by an `age` of 1.
-fn paint_note(pen: Pen, from: Point, text: Str, size: F64, age: F64, rise: F64 = note_rise) {
+data Note { text: Text, size: F64, age: F64, rise: F64 = note_rise }
+
+fn note_of(on: Stage, effect: Effect, is_calm: Bool) -> Note? {
+  (age, large_size) = (effect.age, min(44.0, on.span_width() / 3.6))
+  match effect.kind {
+    :landed(points) => Note {
+      text: if points > 0 { "+{points}" } else { "No fit" },
+      size: note_size,
+      age,
+    }
+    :shed(_, points) => Note { text: "+{points.with_commas()}", size: large_size, age: age / 2.0 }
+    // A gust's points follow the landing's, which may be on the same span.
+    :gust(strike) if strike.points > 0 and age > 0.9 => Note {
+      text: "+{strike.points.with_commas()}",
+      size: large_size,
+      age: (age - 0.9) / 1.3,
+      rise: if is_calm { 0.0 } else { note_rise },
+    }
+    :gust(_) | :crew(_) => none
+  }
+}
+
+// A span's notes and their baselines, from the newest. Each pushes the older ones up out of its
+// way. One that has faded keeps its place, so that they don't drop back.
+fn stack_notes(on: Stage, scene: Scene, at: Position, loose: [Piece]) -> List<(Note, F64)> {
+  start = note_y(loose_ice.pile(on, scene, at, scene.blown_from(at) + loose))
+  var stack = List<(Note, F64)>(), taken_from = stage.height
+  for effect in reverse scene.effects {
+    if effect.at != at { continue }
+    note = note_of(on, effect, scene.is_calm) else continue
+    y = min(start - note.rise * min(note.age, 1.0), taken_from - note.size * note_descent)
+    taken_from = y - note.size
+    stack.push((note, y))
+  }
+
+  stack
+}
+
+fn paint_note(pen: Pen, note: Note, x: F64, y: F64) {
   pen.save()
-  pen.global_alpha = 1.0 - phase(age, 0.55, 1)
-  pen.font = "800 {size.to_fixed(1)}px system-ui, sans-serif"
+  pen.global_alpha = 1.0 - phase(note.age, 0.55, 1)
+  pen.font = "800 {note.size.to_fixed(1)}px system-ui, sans-serif"
   pen.text_align = :center
 
   // The dark edge keeps it readable in front of the town's windows.
   pen.stroke_style = "#0b1126"
   pen.line_width = 4
-  pen.stroke_text(text, from.x, from.y - rise * age)
+  pen.stroke_text(note.text, x, y)
   pen.fill_style = "#ffde96"
-  pen.fill_text(text, from.x, from.y - rise * age)
+  pen.fill_text(note.text, x, y)
   pen.restore()
 }
 

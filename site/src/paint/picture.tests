@@ -1,6 +1,8 @@
 import test_tabs { BrowserTab, TestColor, css, wait }
 import ../player { EchoRoots, PlainWinds, begin, drop_on, is_town_lit, span_x, steer }
 import ../roots { Roots }
+import ../rules/families { Family }
+import ../rules/samples { deck_of }
 import ../winds { Winds }
 
 with test_tabs, Roots = EchoRoots {}, Winds = PlainWinds {}
@@ -91,6 +93,40 @@ test "on a phone, No fit is drawn above a stack of loose ice" {
       )
     )
   expect has_note.any(((above, _)) => above) and not has_note.any(((_, over)) => over)
+}
+
+// UNPREDICTABLY grows on the third span, and HELP is hung there next.
+data PredictRoots {}
+
+PredictRoots is Roots {
+  fn deck(self, _seed: Int) -> List<Family> {
+    deck_of(
+      "ice\n\nsleet\n\npredict predictable unpredictable unpredictably\n\nhail\n\nfrost\n\n"
+        + "help helpful"
+    )
+  }
+}
+
+test "a knock's points and the next landing's are drawn one above the other"
+    with Roots = PredictRoots {} {
+  set_time_limit(2m)
+  tab = begin("Drizzle")
+  for _ in 0..3 { drop_on(tab, 2) }
+  wait(2s)
+  tab.press("up")
+  wait(500ms)
+  tab.press("down")
+  wait(250ms)
+  expect player.score(tab) == 60 + 650 + 10
+
+  // Going down the picture, a figure starts at each row that has amber where the last had none.
+  rows = List.filled_by(
+    30,
+    row => List
+      .filled_by(10, i => span_x(2) - 15.0 + 3.0 * F64(i))
+      .any(x => is_amber(tab.color_at(css("canvas"), x, 220.0 + 3.0 * F64(row)))),
+  )
+  expect List.filled_by(29, i => rows[i + 1] and not rows[i]).count(it => it) == 2
 }
 
 fn is_mint(color: TestColor) -> Bool { color.g > 225 and color.r < 185 and color.b < color.g - 15 }
