@@ -77,6 +77,7 @@ These must always hold:
   says why. While the game is paused, H does nothing.
 - **A piece on the hook** weighs nothing, stays there through gusts, knocks and crew visits, and
   scores nothing at dawn. Each night starts with the hook empty.
+- **It's beside the caption,** or at the right edge on a phone that's on its side, so it hides nothing.
 - **It isn't a landing,** so a night is still 72 landings, and no gust comes any nearer.
 
 These must always hold:
@@ -119,7 +120,8 @@ These hold in every game, with any word families. The claims are in site/src/rul
 - **A span's load is the sum of the pieces on it,** whether they fit or not. Its strain is that and
   half of each neighbor's.
 - **The falling piece fits at least one word,** when it appears and all the way down. When it
-  appears, it also helps an unfinished word toward three layers, if any can get there.
+  appears, unless it comes off the hook, it also helps an unfinished word toward three layers, if any
+  can get there.
 - **A landing** gives the span's word that one layer and keeps its loose ice, or else leaves the word
   alone and adds the piece to the ice. Until a gust strikes it changes no other span, and it scores
   as above.
@@ -138,13 +140,19 @@ These hold in every game, with any word families. The claims are in site/src/rul
   in any other way.
 - **The crew** comes for any other span that has ice, whenever a visit is left and the night goes on.
   It clears that span alone, for one visit and no points. Visits never go below zero.
+- **The hook** can be used just when a piece is falling, it hasn't been used since the last landing,
+  and it's empty or its piece fits some word. It then takes the falling piece, and lets fall the one
+  that it held, or else a new one. It changes no word, load, score, clock, crew visit or forecast,
+  and never ends the night. A refusal changes nothing, and the reason that the rules give is true.
+- **The hook's piece** stays through every landing, gust and knock, and counts toward no load or
+  score. A night starts with the hook empty, and only a landing frees it once it's been used.
 - A refused knock changes nothing. No knock adds weight, or replaces a piece that still fits.
 - The wire snaps just when some span's strain is past the limit, from ice alone or with a gust as it
   strikes, and no span is under more strain than the one that snaps. Dawn comes just when 72 pieces
   have landed on a whole wire and no full word is left. The line freezes only if nothing fits and no
   span can be cleared, and a game that hasn't ended always has a move to make.
-- **The rules and the captions never panic,** and a landing or a knock always ends. So that no score
-  can overflow, the build refuses a form of over 40 letters.
+- **The rules and the captions never panic,** and a landing, a knock or a use of the hook always
+  ends. So that no score can overflow, the build refuses a form of over 40 letters.
 
 The proofs assume that memory doesn't run out. They stop at the rules and the captions, so they don't
 say that the page passes on the player's move, draws what the rules hold, or never panics elsewhere.
@@ -159,12 +167,16 @@ say that the page passes on the player's move, draws what the rules hold, or nev
   against the full words that it leads to.
 - That each word gets pieces equally often, the order of the roots, the clock, the speed of the fall
   and each weather's figures. A careful and a reckless player each play many whole nights, and the
-  reckless one's loads, gusts and score are checked against a plain model.
+  reckless one's loads, gusts, hook and score are checked against a plain model.
 - That gusts pick each span about equally often, and which span of a tie snaps.
 - The page: its controls, figures, forecast, gauges' warnings, captions' wording, hints, saved
   records and phone layout. Tests play to each of the three endings, and in several tabs at once.
   Others read the canvas's pixels for the sag, the falling piece, the forecast's mark, the flying ice
   and the blackout.
+- The hook on the page: that its piece starts from the top and keeps the aim, its dimming, its name
+  for a screen reader, and that a pause or a held key doesn't use it. In nine windows with a touch
+  screen, it's at least 44 pixels each way, and clear of the picture, the caption and the gauges.
+- That the points which rise from a span are never drawn over each other.
 
 Outside the rules, some things are checked only as the page runs, such as that a deck has five roots
 and that a word can be split into tiles. A test splits every listed word.
