@@ -31,8 +31,9 @@ up for a long time. The other way to keep the rule is to throw that piece away a
 | Pause | Esc | The pause button | The pause button |
 
 A tap counts when the finger lifts, and a drag only steers. A held key acts once, unless it steers.
-For 0.3 s after a move or a dialog, a press on the picture only steers. In the night's report, point
-at a word to see how it peels, or use Tab and ← →.
+For 0.3 s after a move or a dialog, a press on the picture only steers, and for as long after a dialog
+a press on the hook does nothing. In the night's report, point at a word to see how it peels, or use
+Tab and ← →.
 
 There are three weathers. A drizzle shows what each piece would make, and its wire bears 40 kg.
 Freezing rain has no hints, and 36 kg. An ice storm is faster, with 32 kg and two crew visits in

@@ -41,6 +41,11 @@ pub fn press_key_in_dialog(event: KeyEvent) {
   if event.repeat and event.key == "Escape" { event.prevent_default() }
 }
 
+// A dialog's button may have been over the hook, and have had a double click.
+pub fn click_hook() {
+  if not session.was_just_uncovered { session.use_hook() }
+}
+
 // Each of Enter's repeats would press the hook again.
 pub fn press_key_on_hook(event: KeyEvent) {
   if event.repeat and event.key == "Enter" { event.prevent_default() }

@@ -34,6 +34,9 @@ var last_move_outlasts_lull = false
 // The time since a move was made or a sheet was closed.
 var quiet_seconds = 0.0
 
+// The time since the night began or a sheet was closed.
+var uncovered_seconds = 0.0
+
 pub live is_under_way = @game is some(game) and game.ending() is none
 pub live is_running = @is_under_way and @sheet is none
 
@@ -46,6 +49,7 @@ pub live shows_report =
   not @is_under_way and @sheet is none and @quiet_seconds >= report_delay_seconds
 
 pub live has_settled = @quiet_seconds >= settling_seconds
+pub live was_just_uncovered = @uncovered_seconds < settling_seconds
 pub live caption = if @game is some(game) { caption_of(game) } else { @last_move }
 pub live subject = if @game is some(game) { subject_of(game) } else { showcase() }
 
@@ -87,11 +91,13 @@ pub fn start(weather: Weather) {
   @aim = 2
   say(captions.opening(Window.matches_media("(pointer: coarse)")))
   @quiet_seconds = 0.0
+  @uncovered_seconds = 0.0
   @fallen_seconds = 0.0
 }
 
 pub fn advance(seconds: F64) {
   @quiet_seconds += seconds
+  @uncovered_seconds += seconds
   if @is_running and @game is some(game) and game.falling is not none {
     @fallen_seconds += seconds
     if @fallen_seconds >= game.fall_seconds() { land() }
@@ -199,6 +205,7 @@ pub fn open(wanted: Sheet) { @sheet = wanted }
 pub fn close_sheet() {
   @sheet = none
   @quiet_seconds = 0.0
+  @uncovered_seconds = 0.0
 }
 
 pub fn leave() {

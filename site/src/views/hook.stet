@@ -16,7 +16,7 @@ pub view Hook(game: Game) {
     }
     aria-disabled={not is_ready}
     aria-keyshortcuts="H"
-    on.click={session.use_hook()}
+    on.click={controls.click_hook()}
     on.keydown={controls.press_key_on_hook(event)}
   >
     <Icon name={icons.fishing_hook}/>

@@ -153,6 +153,21 @@ test "on a phone, a tap on the hook neither steers nor drops" {
   expect caption(tab) == "A piece must land before the hook can be used again."
 }
 
+// On a small phone, a dialog's button can be just where the hook is.
+test "the second half of a double click on a dialog's button doesn't use the hook" {
+  (drops, button) = each((0, "Resume"), (9, "Play again"))
+  tab = begin("Ice storm")
+  for _ in 0..drops { drop_on(tab, 0) }
+  tab.press("escape")
+  wait(3s)
+  tab.click(button)
+  tab.click(css(".hook"))
+  expect name(tab) == "Hook, empty"
+  wait(500ms)
+  tab.click(css(".hook"))
+  expect name(tab) == "Hook, holding RE-"
+}
+
 test "a finger that rests while its piece is hooked doesn't drop the next" {
   tab = begin("Drizzle")
   tab.finger_down(css("canvas"), span_x(2), 130)
