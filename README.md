@@ -109,55 +109,76 @@ These must always hold:
 
 ## What's proved
 
-These hold in every game, with any word families. The claims are in site/src/rules and captions.stet.
+These hold in every game, with any word families. The claims are in site/src/rules and
+site/src/captions.stet, and they leave two gaps:
+
+- They cover the game's rules, and not the page. That the page passes on your move, and shows the
+  right words, figures and warnings, is only tested.
+- A piece "fits" when the game accepts it. That it's accepted when the spelling has to change, as in
+  HAPPINESS, is only tested.
+
+**Words**
 
 - **Only listed forms are accepted.** A word is always its bare root or a form that its family
   lists, and so was each step on the way.
-- **A word with under three layers never refuses a piece** whose own letters, put before or after
-  it, make a listed form.
+- **A word with under three layers never refuses a piece** that makes a listed form with no change of
+  spelling.
 - **Every word peels back** through its layers to its exact root. What comes off each time is that
   layer's piece, in its own spelling or as IM, IL or IR for IN, EM for EN, IBLE for ABLE, ATION for
   ION or ATIVE for IVE. The only changes to undo are before a suffix: Y to I, a dropped E, a doubled
   letter, and the LE of USABLY and USABILITY.
+
+**Pieces and weight**
+
+- **The falling piece fits at least one word,** when it appears and all the way down. A new piece
+  also helps an unfinished word toward three layers, if any can get there. One off the hook needn't.
+- **A piece that lands** becomes the word's next layer if it fits, for 10, 20 or 30 points. Otherwise
+  it's added to the span's loose ice, for none. Nothing else on the line changes unless a gust strikes.
 - **A span's load is the sum of the pieces on it,** whether they fit or not. Its strain is that and
   half of each neighbor's.
-- **The falling piece fits at least one word,** when it appears and all the way down. When it
-  appears, unless it comes off the hook, it also helps an unfinished word toward three layers, if any
-  can get there.
-- **A landing** gives the span's word that one layer and keeps its loose ice, or else leaves the word
-  alone and adds the piece to the ice. Until a gust strikes it changes no other span, and it scores
-  as above.
-- **Every gust strikes just as it was forecast.** A forecast appears six pieces ahead, at the times
-  and with the forces above, and never for the same span twice running. While the night goes on, each
-  landing counts it down by one, and no knock changes it. The gust strikes with the last of those
-  landings, unless that snapped the wire, and at no other time.
-- **A gust that's ridden out** takes all the loose ice off its own span and nothing off any other,
-  and scores as above. One that snaps the wire takes nothing and scores nothing. Neither changes a
-  word or the crew visits.
-- **The rules' warnings are right.** A span's strain in the gust is given just where the gust will
-  reach. A span is at risk just when some piece, with the gust if that's one piece away, would take
-  it past the limit. No span goes past the limit without having been at risk.
-- **A knock on a full word** is always allowed while the night goes on. It clears just the unbroken
-  row of full words that it's in, and pays the points and visits above. No full word is taken down
-  in any other way.
-- **The crew** comes for any other span that has ice, whenever a visit is left and the night goes on.
-  It clears that span alone, for one visit and no points. Visits never go below zero.
-- **The hook** can be used just when a piece is falling, it hasn't been used since the last landing,
-  and it's empty or its piece fits some word. It then takes the falling piece, and lets fall the one
-  that it held, or else a new one. It changes no word, load, score, clock, crew visit or forecast,
-  and never ends the night. A refusal changes nothing, and the reason that the rules give is true.
-- **The hook's piece** stays through every landing, gust and knock, and counts toward no load or
-  score. A night starts with the hook empty, and only a landing frees it once it's been used.
-- A refused knock changes nothing. No knock adds weight, or replaces a piece that still fits.
-- The wire snaps just when some span's strain is past the limit, from ice alone or with a gust as it
-  strikes, and no span is under more strain than the one that snaps. Dawn comes just when 72 pieces
-  have landed on a whole wire and no full word is left. The line freezes only if nothing fits and no
-  span can be cleared, and a game that hasn't ended always has a move to make.
-- **The rules and the captions never panic,** and a landing, a knock or a use of the hook always
-  ends. So that no score can overflow, the build refuses a form of over 40 letters.
+- **A span gets the red warning** when the heaviest kind of piece would take it past the limit, and
+  only then. That counts a gust that's one piece away. No span goes past the limit unwarned.
 
-The proofs assume that memory doesn't run out. They stop at the rules and the captions, so they don't
-say that the page passes on the player's move, draws what the rules hold, or never panics elsewhere.
+**Gusts**
+
+- **Every gust strikes just as it was forecast.** It's forecast six pieces ahead, with the force given
+  under "Gusts", and never for the same span twice running. Each landing brings it one nearer, and no
+  knock changes it. It strikes after the sixth, unless that snapped the wire, and at no other time.
+- **The strain that a gust would cause** is worked out rightly for its span and each neighbor, and
+  isn't given for any other span.
+- **A gust that's ridden out** takes all the loose ice off its own span and nothing off any other,
+  and scores 20 times its force for each layer there. One that snaps the wire takes nothing and
+  scores nothing. Neither changes a word or the crew visits.
+
+**Knocks and the crew**
+
+- **A full word can always be knocked off** while the night goes on. That clears the unbroken row of
+  full words that it's in, and no other span. It pays 50 a letter, times the number of words, and a
+  visit for each extra word. No full word is taken down in any other way.
+- **The crew** comes for any span that has ice but no full word, while the night goes on and a visit
+  is left. It clears that span alone, for one visit and no points. Visits never go below zero.
+- **Neither adds weight,** or replaces a falling piece that still fits. A refusal changes nothing.
+
+**The hook**
+
+- **It can be used** when a piece is falling, it hasn't been used since the last landing, and it's
+  empty or its piece fits some word. Otherwise it refuses for a true reason, and nothing changes.
+- **Using it** takes the falling piece, and lets fall the one that it held, or else a new one. That
+  changes no word, load, score, clock, crew visit or forecast, and never ends the night.
+- **Its piece** stays through every landing, gust and knock, and counts toward no load or score. A
+  night starts with the hook empty.
+
+**The end of the night**
+
+- **The wire snaps** when a span's strain is past the limit, from ice alone or with a gust as it
+  strikes, and at no other time. No span is under more strain than the one that snaps.
+- **Dawn comes** once 72 pieces have landed, the wire has held and no full word is left, and no sooner.
+- **The line freezes** only if nothing fits and no span can be cleared. Until the night ends, there's
+  always a move to make.
+
+**The rules and the captions never crash,** so long as memory doesn't run out, and a landing, a knock
+or a use of the hook never hangs. So that no score can overflow, the build refuses a form of over 40
+letters.
 
 ## What's only tested
 
@@ -178,7 +199,8 @@ say that the page passes on the player's move, draws what the rules hold, or nev
 - The hook on the page: that its piece starts from the top and keeps the aim, its dimming, its name
   for a screen reader, and that a pause or a held key doesn't use it. In nine windows with a touch
   screen, it's at least 44 pixels each way, and clear of the picture, the caption and the gauges.
-- That the points which rise from a span are never drawn over each other.
+- That the points which rise from one span are never drawn over each other. Those of neighboring
+  spans can be, as REVIEWS.md says.
 
 Outside the rules, some things are checked only as the page runs, such as that a deck has five roots
 and that a word can be split into tiles. A test splits every listed word.
