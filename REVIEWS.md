@@ -54,3 +54,70 @@ All of it was in Chromium, with no real phone or screen reader. The project's 16
 - Nights in two tabs at once, a worse night after a better one, reloads, and storage that was cut
   short, full or blocked.
 - Searching the word book, and its count against the 1,093 forms in families.txt.
+
+## 2027-01-09, a second review, at d23f356
+
+This one looked where the first didn't, and found three more small bugs in how the game is drawn. No
+wrong score, lost record or panic was found. The code is the same, so the two bugs above still stand.
+
+### Bugs
+
+**1. With larger text on an upright phone, the gauges and their buttons lie over each other.**
+
+- Input: a 390 × 664 touch screen, with the browser's font size set to 24 px in place of 16. Play a
+  drizzle until a gust is forecast and a full word has a smaller one to its right. Here those were
+  NATIONALIZING and RESISTIBLE, on spans 3 and 4.
+- Right answer: each strain can be read, and each button is whole and under its own span. The wind's
+  ticket says that everything must be readable on a phone, and the strains are what a player goes by.
+- What it did: each strain was written over the "kg" to its left, and so was each strain in the gust.
+  Span 4's "Call crew" covered the right quarter of span 3's "Knock off". A tap there, at (185, 635),
+  spent a visit and took down RESISTIBLE. Most of the pause button was off the screen.
+- The same happened with the usual font at 260 × 443, which is that phone zoomed to 150%. At 125%, and
+  with a 20 px font at 360 × 640, nothing overlapped.
+
+**2. On an upright phone or tablet, the drizzle's hint hides the end of a heavy word.**
+
+- Input: a 375 × 553 touch screen, in a drizzle. Leave full words hanging, and steer to one that's
+  under 33 kg of strain. Here it was UNATTRACTIVENESS, on span 2.
+- Right answer: the whole word can be read, with the hint below it, as it is on a lighter span.
+- What it did: "Doesn't fit" covered the NESS, so the word read UNATTRACTIVE until the player steered
+  away. A wider hint hides a neighbor's last tile too, and UNMANAGEABLY read "UN MANAGE AB".
+- It was also seen at 768 × 1024 with 35 kg, and at 320 × 568 with 40 kg, but only on full words.
+
+**3. With reduced motion, a wire that a gust snaps still swings.**
+
+- Input: ask for reduced motion, at 1280 × 800. In a drizzle, load the forecast span to 39 kg as the
+  8 pm piece lands, so that the 4 kg gust snaps it.
+- Right answer: the broken wire doesn't swing. README.md says of a gust, "With reduced motion nothing
+  swings", and the wind's ticket asks to respect that setting.
+- What it did: the broken wire swung to and fro for about 2 s. The left half's loose end went 106 px
+  one way, 42 px back, and 12 px the first way again.
+
+### For the owner to decide
+
+- **Should it be playable with a screen reader?** The hook and the forecast are named, but a gauge's
+  red warning is only a color, and isn't in the accessibility tree. A new piece is named only in the
+  picture's label, which isn't a live region.
+- **In a light high-contrast theme,** a full word's gauge shows three empty diamonds, the gauges' bars
+  are gone, and the mute and pause icons are black on the dark sky.
+- **On a phone on its side, loose ice is hard to read.** Its letters are 4 px at 568 × 320 and 6 px at
+  844 × 390, and "No fit" is 6 px and 9 px. The caption does say that the piece froze.
+- **The word book finds nothing for a piece as the game writes it,** such as "-ness" or "un-", nor
+  for How to play's own example, "happy + ness".
+
+### What was tried
+
+All of it was on the built page in Chromium, with no real phone, screen reader or other browser.
+
+- Larger fonts, zoomed and split-screen windows, high contrast, reduced motion, and the accessibility
+  tree. A muted game started no sound through landings, a gust and a snap.
+- All 44 pages of the word book against families.txt, for order and layers, and odd searches. No
+  piece turns a word into a form that only another family lists.
+- Four drizzles to dawn in one tab, with the best score right after each and under 4 MB of heap, and
+  a report of 22 words in small windows.
+- 3,000 random keys, clicks, taps, waits and resizes, from 150 × 150 to 2,500 × 160. Nothing panicked,
+  and no word or figure changed under a dialog.
+- The keys after a clicked button is disabled or a dialog closes, Back to a night under way, and
+  records from before the word book or with unknown forms.
+- A processor six times slower, on which a storm's first piece still took 7 s to fall.
+- The 68 tests of the rules and captions, which pass as JavaScript too (`stet test --js`).
