@@ -54,6 +54,19 @@ pub fn drop_on(tab: BrowserTab, at: Int) {
   wait(500ms)
 }
 
+// The rain is random, so this starts new drizzles until `play` says that one went as it needs.
+pub fn retry_drizzle(tab: BrowserTab, play: fn() -> Bool) {
+  for _ in 0..100 {
+    if play() { return }
+    tab.click("Pause")
+    tab.click("Give up this night")
+    tab.click("Play Drizzle")
+    wait(1s)
+  }
+
+  panic("no night went that way")
+}
+
 pub fn is_town_lit(tab: BrowserTab) -> Bool {
   List.filled_by(30, i => tab.color_at(css("canvas"), F64(60 + i * 4), 600)).any(it => it.r > 120)
 }

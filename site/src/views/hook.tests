@@ -1,7 +1,7 @@
 import test_tabs { BrowserTab, css, open_blank_tab, wait }
 import ../player {
-  EchoRoots, PlainRoots, PlainWinds, begin, caption, drop_on, figures, knock_button, picture, score,
-  span_x, steer, words,
+  EchoRoots, PlainRoots, PlainWinds, begin, caption, drop_on, figures, knock_button, picture,
+  retry_drizzle, score, span_x, steer, words,
 }
 import ../roots { Roots }
 import ../rules/families { Family }
@@ -13,6 +13,8 @@ with test_tabs, Roots = EchoRoots {}, Winds = PlainWinds {}
 fn name(tab: BrowserTab) -> Text { tab.name_of(css(".hook")) }
 
 fn is_dimmed(tab: BrowserTab) -> Bool { tab.attribute(css(".hook"), "aria-disabled") == "true" }
+
+fn loads(tab: BrowserTab) -> List<Text> { tab.texts(css(".parts")).map(it => it.cut('+').0.trim()) }
 
 fn press_h(tab: BrowserTab) {
   tab.press("h")
@@ -66,8 +68,7 @@ test "the hook swaps its piece for the falling one" with Roots = HelpRoots {} {
   drop_on(tab, 0)
   expect words(tab) == "UNHELPFUL LAWFUL FAITH GRACE TRUTH"
   expect figures(tab) == ["40", "6:30 pm", "3"]
-  expect tab.texts(css(".parts")).map(it => it.cut('+').0.trim())
-    == ["load 10", "load 6", "load 0", "load 0", "load 0"]
+  expect loads(tab) == ["load 10", "load 6", "load 0", "load 0", "load 0"]
 }
 
 test "a landing frees the hook, and the crew doesn't" with Roots = HelpRoots {} {
@@ -84,16 +85,68 @@ test "a landing frees the hook, and the crew doesn't" with Roots = HelpRoots {} 
   expect not is_dimmed(tab)
 }
 
-test "a piece that fits no word stays on the hook, and the caption says so"
-    with Roots = HelpRoots {} {
+// HELP and LAW can be filled, and each goes FUL, UN, NESS.
+data HelpAndLawRoots {}
+
+HelpAndLawRoots is Roots {
+  fn deck(self, _seed: Int) -> List<Family> {
+    deck_of(
+      "help helpful unhelpful unhelpfulness\n\nlaw lawful unlawful unlawfulness\n\n"
+        + "faith\n\ngrace\n\ntruth"
+    )
+  }
+}
+
+// One NESS is on the hook, another has filled the only word that took it, and FUL is falling.
+fn play_until_half_past_six() -> BrowserTab {
   tab = begin("Drizzle")
-  drop_on(tab, 0)
+  retry_drizzle(tab, () => {
+    for _ in 0..2 { drop_on(tab, 0) }
+    press_h(tab)
+    drop_on(tab, 0)
+    words(tab).starts_with("UNHELPFULNESS ") and tab.texts(css(".hook .tile")) == ["-NESS"]
+  })
+
+  expect figures(tab) == ["60", "6:30 pm", "3"]
+  expect picture(tab) == "-FUL is falling toward UNHELPFULNESS"
+  tab
+}
+
+test "using the hook throws away a piece that fits no word" with Roots = HelpAndLawRoots {} {
+  set_time_limit(2m)
+  tab = play_until_half_past_six()
+  expect not is_dimmed(tab)
+  expect name(tab) == "Hook, holding -NESS, which fits nothing"
+  expect tab.has_text(css(".hook"), "No fit")
+  wait(10s)
   press_h(tab)
-  drop_on(tab, 0)
+  expect caption(tab) == "FUL is on the hook. NESS fit no word, so it was thrown away."
+  expect name(tab) == "Hook, holding -FUL" and not tab.has_text(css(".hook"), "No fit")
+  expect picture(tab) == "-FUL is falling toward UNHELPFULNESS"
+  expect loads(tab) == ["load 18", "load 0", "load 0", "load 0", "load 0"]
+
+  before = tab.screen().replace(caption(tab), "")
   press_h(tab)
-  expect caption(tab) == "UN fits no word now, so it stays on the hook until it does."
-  expect is_dimmed(tab) and name(tab) == "Hook, holding UN-"
-  expect picture(tab) == "-NESS is falling toward UNHELPFUL"
+  expect caption(tab) == "A piece must land before the hook can be used again." and is_dimmed(tab)
+  expect tab.screen().replace(caption(tab), "") == before
+
+  // The new piece started from the top, and takes 13.7 seconds to land.
+  wait(12s)
+  expect figures(tab) == ["60", "6:30 pm", "3"]
+}
+
+test "a piece that fits no word stays on the hook, and falls once it fits again"
+    with Roots = HelpAndLawRoots {} {
+  set_time_limit(2m)
+  tab = play_until_half_past_six()
+  drop_on(tab, 1)
+  expect name(tab) == "Hook, holding -NESS, which fits nothing"
+  drop_on(tab, 1)
+  expect name(tab) == "Hook, holding -NESS" and not tab.has_text(css(".hook"), "No fit")
+  press_h(tab)
+  expect caption(tab) == "NESS is on the hook, and NESS is falling."
+  drop_on(tab, 1)
+  expect words(tab) == "UNHELPFULNESS UNLAWFULNESS FAITH GRACE TRUTH" and score(tab) == 120
 }
 
 test "a piece starts from the top when the hook is used, and not when it's refused" {
