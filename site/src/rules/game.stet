@@ -476,6 +476,13 @@ pub fn Game.hook_offer(self) -> Hooking {
 pub fn Game.use_hook(edit self) -> Hooking {
   claim terminates
   claim result == old @hook_offer()
+
+  // Whatever hangs on it, the hook is never stuck: it takes any falling piece, once for each
+  // landing.
+  claim if old @ending() is none and old @falling is not none and not old @is_hook_spent {
+    @hooked == old @falling and @is_hook_spent
+  }
+
   claim if not result.is_allowed() { identical(self, old self) }
   claim if result.is_allowed() {
     @hooked == old @falling and @is_hook_spent and not old @is_hook_spent
