@@ -12,14 +12,6 @@ It's written in Stet, whose pages are experimental. It has been tried only in Ch
     stet prove
     stet release        # writes the site to site/dist
 
-## A question for the owner
-
-**What should the hook do when its piece no longer fits any word?** The hook's ticket would let that
-piece fall, but SPEC.md says that every falling piece fits a word when it appears. That rule is kept:
-the hook is dimmed, and keeps its piece until some word can take it. That's common: in 200 simulated
-drizzles, a player who hooked pieces at random found it tied up on about a third of their turns. The
-other way to keep the rule is to throw that piece away and send a new one.
-
 ## How to play
 
 | To | Keys | Mouse | Finger |
@@ -74,9 +66,11 @@ These must always hold:
 - **Using it** hangs the falling piece on it, in any weather. If it was empty, a new piece comes,
   chosen as usual. Otherwise the piece that hung there falls in its place. Either one starts from the
   top, over the span that you were aiming at, and lands and scores like any other.
-- **It can't be used** again until a piece has landed, or while nothing is falling, or while its own
-  piece fits no word on the line. It's then dimmed, and trying it changes only the caption, which
-  says why. While the game is paused, H does nothing.
+- **A piece that fits no word** stays on the hook, since it may fit again. It turns gray, and the hook
+  says "No fit", to a screen reader too. If the hook is used then, that piece is thrown away and a new
+  one comes. That's a use like any other, and the caption says what was thrown away.
+- **It can't be used** again until a piece has landed, or while nothing is falling. It's then dimmed,
+  and trying it changes only the caption, which says why. While the game is paused, H does nothing.
 - **A piece on the hook** weighs nothing, stays there through gusts, knocks and crew visits, and
   scores nothing at dawn. Each night starts with the hook empty.
 - **It's beside the caption,** or at the right edge on a phone that's on its side, so it hides nothing.
@@ -85,8 +79,10 @@ These must always hold:
 These must always hold:
 
 - The hook holds one piece at most, and is used at most once between one landing and the next.
-- Using the hook never changes a word, a load, the score, the clock, the crew visits or the forecast.
+- Using the hook never changes a word, a load, the score, the clock, the crew visits or the forecast,
+  even when it throws a piece away.
 - Every falling piece fits at least one word when it appears, even if it comes off the hook.
+- A piece leaves the hook only when the player uses it.
 
 ## Where the brief was silent
 
@@ -161,10 +157,11 @@ site/src/captions.stet, and they leave two gaps:
 
 **The hook**
 
-- **It can be used** when a piece is falling, it hasn't been used since the last landing, and it's
-  empty or its piece fits some word. Otherwise it refuses for a true reason, and nothing changes.
-- **Using it** takes the falling piece, and lets fall the one that it held, or else a new one. That
-  changes no word, load, score, clock, crew visit or forecast, and never ends the night.
+- **It can be used** whenever a piece is falling and it hasn't been used since the last landing,
+  whatever hangs on it. Otherwise it refuses for a true reason, and nothing changes.
+- **Using it** takes the falling piece. The one that it held falls if it fits some word, and is thrown
+  away only if it fits none. Then, or if the hook was empty, a new one falls. That changes no word,
+  load, score, clock, crew visit or forecast, and never ends the night.
 - **Its piece** stays through every landing, gust and knock, and counts toward no load or score. A
   night starts with the hook empty.
 
@@ -196,9 +193,10 @@ letters.
   records and phone layout. Tests play to each of the three endings, and in several tabs at once.
   Others read the canvas's pixels for the sag, the falling piece, the forecast's mark, the flying ice
   and the blackout.
-- The hook on the page: that its piece starts from the top and keeps the aim, its dimming, its name
-  for a screen reader, and that a pause or a held key doesn't use it. In nine windows with a touch
-  screen, it's at least 44 pixels each way, and clear of the picture, the caption and the gauges.
+- The hook on the page: that its piece starts from the top and keeps the aim, its dimming, its
+  "No fit", its name for a screen reader, and that a pause or a held key doesn't use it. In nine
+  windows with a touch screen, it's at least 44 pixels each way, and clear of the picture, the caption
+  and the gauges.
 - That the points which rise from one span are never drawn over each other. Those of neighboring
   spans can be, as REVIEWS.md says.
 

@@ -442,43 +442,53 @@ fn Game.rehang(edit self, row: [Position]) {
   if not still_fits and @landed < pieces_per_night { @falling = cloud.next_piece(@line, edit @rng) }
 }
 
-// What using the hook does. `freed` is the piece that hung there. The last three are refusals.
+// The piece on the hook, if no word on the line takes it.
+pub fn Game.stranded(self) -> Piece? {
+  claim result == (if @hooked is some(held) and not @line.takes(held) { @hooked } else { none })
+
+  held = try @hooked
+  if @line.takes(held) { none } else { held }
+}
+
+// What using the hook does. `freed` or `thrown` is the piece that hung there. The last two are
+// refusals.
 pub type Hooking =
   | hang(piece: Piece, freed: Piece?)
+  | throw_away(piece: Piece, thrown: Piece)
   | nothing_falling
   | must_land_first
-  | fits_nowhere(Piece)
 
-pub fn Hooking.is_allowed(self) -> Bool { self is :hang(_, _) }
+pub fn Hooking.is_allowed(self) -> Bool { self is :hang(_, _) | :throw_away(_, _) }
 
 // What `use_hook` would do now.
 pub fn Game.hook_offer(self) -> Hooking {
   spec is_falling = @ending() is none and @falling is not none
-  spec is_stranded = @hooked is some(held) and not @line.takes(held)
-  claim (result is :hang(_, _)) == (is_falling and not @is_hook_spent and not is_stranded)
-  claim if result is :hang(piece, freed) { @falling == piece and @hooked == freed }
+  claim result.is_allowed() == (is_falling and not @is_hook_spent)
+  claim if result is :hang(piece, freed) {
+    @falling == piece and @hooked == freed and @stranded() is none
+  }
+
+  claim if result is :throw_away(piece, thrown) { @falling == piece and @stranded() == thrown }
 
   // A refusal gives a true reason.
   claim (result is :nothing_falling) == not is_falling
   claim if result is :must_land_first { @is_hook_spent }
-  claim if result is :fits_nowhere(held) { @hooked == held and is_stranded }
 
   if @ending() is not none { return :nothing_falling }
   piece = @falling else return :nothing_falling
   if @is_hook_spent { return :must_land_first }
 
   // Every falling piece has to fit a word, and the line may have changed since this one was hung.
-  if @hooked is some(held) and not @line.takes(held) { return :fits_nowhere(held) }
-  :hang(piece, @hooked)
+  if @stranded() is some(held) { :throw_away(piece, held) } else { :hang(piece, @hooked) }
 }
 
-// Hangs the falling piece on the hook. The one that hung there falls instead, or else a new one.
+// Hangs the falling piece on the hook. The one that hung there falls instead if it fits a word, and
+// otherwise a new one does.
 pub fn Game.use_hook(edit self) -> Hooking {
   claim terminates
   claim result == old @hook_offer()
 
-  // Whatever hangs on it, the hook is never stuck: it takes any falling piece, once for each
-  // landing.
+  // Whatever hangs on it, the hook is never stuck.
   claim if old @ending() is none and old @falling is not none and not old @is_hook_spent {
     @hooked == old @falling and @is_hook_spent
   }
@@ -490,7 +500,11 @@ pub fn Game.use_hook(edit self) -> Hooking {
 
   claim if result.is_allowed() {
     @falling is some(next)
-      and if old @hooked is some(held) { next == held } else { @line.finds_kind(next) }
+      and if old @hooked is some(held) and @line.takes(held) {
+        next == held
+      } else {
+        @line.finds_kind(next)
+      }
   }
 
   claim identical(self, Game {
@@ -505,9 +519,14 @@ pub fn Game.use_hook(edit self) -> Hooking {
   claim @ending() == old @ending() and @score() == old @score() and @forecast() == old @forecast()
 
   hooking = @hook_offer()
-  if hooking is :hang(piece, freed) {
-    @falling = if freed is none { cloud.next_piece(@line, edit @rng) } else { freed }
-    @hooked = piece
+  if hooking.is_allowed() {
+    @hooked = @falling
+    @falling = if hooking is :hang(_, some(freed)) {
+      freed
+    } else {
+      cloud.next_piece(@line, edit @rng)
+    }
+
     @is_hook_spent = true
   }
 

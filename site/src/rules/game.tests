@@ -278,11 +278,19 @@ test "the hook brings a gust no nearer, and keeps its piece through one" {
   expect (landing.points, landing.strike?.points, game.hooked) == (10, some(880), :ness)
 }
 
-test "a hooked piece that fits no word stays there until one can take it" {
+test "a hooked piece that fits no word is thrown away when the hook is used" {
   var game = Game { ..at_ten_past_six(), hooked: :ness }
-  expect game.use_hook() == :fits_nowhere(:ness) and (game.hooked, game.falling) == (:ness, :un)
+  expect game.stranded() == :ness and game.use_hook() == :throw_away(:un, :ness)
+  expect game.hooked == :un and game.falling is some(:ful | :un) and game.stranded() is none
+  expect game.use_hook() == :must_land_first
+}
+
+test "a hooked piece that fits no word is kept until then, and may fit again" {
+  var game = Game { ..at_ten_past_six(), hooked: :ness, is_hook_spent: true }
+  expect game.use_hook() == :must_land_first and game.stranded() == :ness
   _ = game.land(0)
-  expect game.use_hook().is_allowed() and game.falling == :ness
+  expect game.stranded() is none and game.use_hook() is :hang(_, some(:ness))
+  expect game.falling == :ness
 }
 
 test "a hooked piece comes back if it fits, even if it leads only to a dead end" {
@@ -380,12 +388,12 @@ test "a reckless player's night ends, and the books balance" (
     var wind = 0, target = 0
     if uses_hook and rng.chance(0.2) {
       was_falling = copy game.falling
-      can_return =
-        hooked is none or (hooked is some(held) and before.any(it => it.word.takes(held)))
-      is_allowed = was_falling is not none and last_hooked_after < landed and can_return
+      comes_back = hooked is some(held) and before.any(it => it.word.takes(held))
+      is_allowed = was_falling is not none and last_hooked_after < landed
       expect game.use_hook().is_allowed() == is_allowed
       if is_allowed {
-        expect if hooked is none { game.falling is not none } else { game.falling == hooked }
+        expect game.falling is some(next) and before.any(it => it.word.takes(next))
+        expect not comes_back or game.falling == hooked
         (hooked, last_hooked_after) = (was_falling, landed)
       } else {
         expect game.falling == was_falling

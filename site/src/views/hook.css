@@ -4,6 +4,8 @@
 
 .tile, .vacant { min-width: 3.6em; margin: 0; font-size: 0.95rem; line-height: 1.2; }
 .vacant { color: var(--mist); }
+.stranded .tile { background: #aab6cb; color: #131a2c; }
+.no-fit { color: var(--lamp); font-size: 0.75rem; font-weight: 700; line-height: 1.5rem; }
 kbd { border-color: currentColor; background: none; color: inherit; opacity: 0.7; }
 
 @media (width < 60rem), (height < 30rem) {

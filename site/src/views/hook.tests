@@ -80,7 +80,8 @@ test "a landing frees the hook, and the crew doesn't" with Roots = HelpRoots {} 
   expect caption(tab) == "A piece must land before the hook can be used again." and is_dimmed(tab)
   tab.click(knock_button(0))
   press_h(tab)
-  expect words(tab).starts_with("MIND ") and name(tab) == "Hook, holding UN-" and is_dimmed(tab)
+  expect words(tab).starts_with("MIND ") and is_dimmed(tab)
+  expect name(tab) == "Hook, holding UN-, which fits nothing"
   drop_on(tab, 1)
   expect not is_dimmed(tab)
 }
@@ -243,6 +244,7 @@ test "How to play explains the hook, and lists its key" {
   tab = begin("Drizzle")
   tab.click("How to play")
   expect tab.has_text(css("dialog li"), "Press H, or click or tap the hook")
+  expect tab.has_text(css("dialog li"), "using it throws that piece away")
   expect tab.has_text(css("dialog dl"), "Use the hook")
 }
 

@@ -100,8 +100,9 @@ view Help() {
       <li>
         <b>"Put a piece by. "</b>
         "Press H, or click or tap the hook, to hang the falling piece on it, where it weighs nothing. "
-        "The piece that hung there falls instead, or else a new one. Once used, the hook is dimmed "
-        "until a piece has landed. It also waits while nothing is falling, or its piece fits no word."
+        "The piece that hung there falls instead, or else a new one. While its piece fits no word, "
+        "the hook says “No fit”, and using it throws that piece away. Once used, the hook is dimmed "
+        "until a piece has landed. It also waits while nothing is falling."
       </li>
       <li>
         <b>"Last until dawn. "</b>
