@@ -1,5 +1,5 @@
 // Helpers for the page tests.
-import test_tabs { BrowserTab, css, open_tab, wait }
+import test_tabs { BoundingBox, BrowserTab, css, open_blank_tab, open_tab, wait }
 import ./roots { Roots }
 import ./rules/families { Family }
 import ./rules/samples { plain_deck, plain_track }
@@ -27,6 +27,31 @@ pub fn begin(weather: Str) -> BrowserTab {
   wait(1s)
   tab
 }
+
+pub fn begin_by_touch(weather: Str, width: Int, height: Int) -> BrowserTab {
+  tab = open_blank_tab()
+  tab.add_touch_screen()
+  tab.resize(width, height)
+  tab.set_frame_rate(4)
+  tab.visit("/")
+  tab.tap("Play {weather}")
+  tab
+}
+
+// Taps whatever is at this point of the window.
+pub fn tap_at(tab: BrowserTab, x: F64, y: F64) {
+  tab.finger_down(css("main"), x, y)
+  tab.finger_up()
+}
+
+// The part of the window that a span's share of the picture takes up.
+pub fn span_box(tab: BrowserTab, at: Int) -> BoundingBox {
+  canvas = tab.bounding_box(css("canvas"))
+  width = canvas.width * 0.96 / 5.0
+  BoundingBox { ..canvas, x: canvas.x + canvas.width * 0.02 + width * F64(at), width }
+}
+
+pub fn middle_x(box: BoundingBox) -> F64 { box.x + box.width / 2.0 }
 
 pub fn words(tab: BrowserTab) -> Text { tab.texts(css(".gauge .word")).join(" ") }
 

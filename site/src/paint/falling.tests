@@ -1,0 +1,72 @@
+import test_tabs { BoundingBox, BrowserTab, css, wait }
+import ../player { EchoRoots, begin_by_touch, figures, middle_x, picture, span_box, tap_at, words }
+import ../roots { Roots }
+
+with test_tabs, Roots = EchoRoots {}
+
+// Finds the falling piece by its pixels, as the highest tile over the middle of the span. Its width
+// is measured along its top edge, which may be tilted, and its height follows from that.
+fn piece_box(tab: BrowserTab, at: Int, label: Str = "RE-") -> BoundingBox {
+  canvas = tab.bounding_box(css("canvas"))
+  var left = middle_x(span_box(tab, at)), right = left, top = 0.0
+  while not is_tile(tab, left, top) { top += 1.0 }
+  rows = [top + 1.0, top + 3.0, top - 1.0]
+  while left >= 1.0 and rows.any(y => is_tile(tab, left - 1.0, y)) { left -= 1.0 }
+  while right + 1.0 < canvas.width and rows.any(y => is_tile(tab, right + 1.0, y)) { right += 1.0 }
+  shape = Tile { letters: label, kind: :prefix }.place(1)
+  width = right - left
+  BoundingBox { x: left, y: canvas.y + top, width, height: width * shape.height / shape.width }
+}
+
+fn is_tile(tab: BrowserTab, x: F64, y: F64) -> Bool {
+  color = tab.color_at(css("canvas"), x, y)
+  color.g > 165 and color.b > 225
+}
+
+fn is_covered(tab: BrowserTab, piece: BoundingBox) -> Bool {
+  tab.bounding_boxes(css("header, dt, dd, main > :not(dialog) button"))
+    .any(it => it.overlaps(piece))
+}
+
+const phones_on_their_sides: List<(Int, Int)> = [(568, 320), (740, 360), (844, 340), (844, 390)]
+
+test "on a phone on its side, a tap on a new piece drops it" {
+  set_time_limit(3m)
+  (width, height) = each(phones_on_their_sides)
+  tab = begin_by_touch("Drizzle", width, height)
+  for at in 0..5 {
+    tap_at(tab, middle_x(span_box(tab, at)), 100)
+    wait(1s)
+    piece = piece_box(tab, at)
+    is_hidden = is_covered(tab, piece)
+    tap_at(tab, middle_x(piece), piece.y + piece.height / 2.0)
+    expect words(tab).split(' ').list()[at].starts_with("RE") and figures(tab)[0] == "{at + 1}0"
+    expect not is_hidden and tab.is_visible("Mute") and tab.count(css("dialog")) == 0
+  }
+}
+
+test "on a phone on its side, a drag from a new piece steers it, and the toolbar takes a tap" {
+  set_time_limit(3m)
+  (width, height) = each(phones_on_their_sides)
+  tab = begin_by_touch("Drizzle", width, height)
+  for (from, to, word) in [
+    (2, 4, "RUN"), (4, 0, "DO"), (0, 3, "PAINT"), (3, 1, "TRY"), (1, 2, "MAKE"),
+  ] {
+    wait(250ms)
+    piece = piece_box(tab, from)
+    y = piece.y + piece.height / 2.0
+    tab.finger_down(css("main"), middle_x(piece), y)
+    tab.finger_move(css("main"), middle_x(span_box(tab, to)), y)
+    tab.finger_up()
+    expect picture(tab) == "RE- is falling toward {word}"
+  }
+
+  tab.tap("Mute")
+  tab.tap("Unmute")
+  for (opener, closer) in [("How to play", "Got it"), ("Word book", "Close"), ("Pause", "Resume")] {
+    tab.tap(opener)
+    tab.tap(closer)
+  }
+
+  expect figures(tab) == ["0", "6:00 pm", "3"]
+}
