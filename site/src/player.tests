@@ -28,6 +28,20 @@ pub fn begin(weather: Str) -> BrowserTab {
   tab
 }
 
+// These run from the smallest windows that the game is made for to very tall and very wide ones.
+pub const windows: List<(Int, Int)> = [
+  (320, 568), (320, 900), (360, 640), (375, 553), (390, 700), (768, 1024),
+  (568, 320), (600, 280), (640, 300), (740, 360), (844, 340), (844, 390), (1024, 480),
+  (1280, 800), (2000, 500),
+]
+
+pub fn is_inside(inner: BoundingBox, outer: BoundingBox) -> Bool {
+  outer.x <= inner.x
+    and outer.y <= inner.y
+    and inner.x + inner.width <= outer.x + outer.width
+    and inner.y + inner.height <= outer.y + outer.height
+}
+
 pub fn begin_by_touch(weather: Str, width: Int, height: Int) -> BrowserTab {
   tab = open_blank_tab()
   tab.add_touch_screen()
@@ -105,5 +119,14 @@ pub EchoRoots is Roots {
       root,
       forms: ["RE{root}", "RERE{root}", "RERERE{root}"],
     })
+  }
+}
+
+// Only NESS falls, and no piece is wider.
+pub data WideRoots {}
+
+pub WideRoots is Roots {
+  fn deck(self, _seed: Int) -> List<Family> {
+    List.filled(5, Family { root: "KIND", forms: ["KINDNESS"] })
   }
 }

@@ -1,5 +1,8 @@
 import test_tabs { BoundingBox, BrowserTab, css, wait }
-import ../player { EchoRoots, begin_by_touch, figures, middle_x, picture, span_box, tap_at, words }
+import ../player {
+  EchoRoots, WideRoots, begin_by_touch, figures, is_inside, middle_x, picture, span_box, tap_at,
+  windows, words,
+}
 import ../roots { Roots }
 
 with test_tabs, Roots = EchoRoots {}
@@ -69,4 +72,44 @@ test "on a phone on its side, a drag from a new piece steers it, and the toolbar
   }
 
   expect figures(tab) == ["0", "6:00 pm", "3"]
+}
+
+test "in every window, a new piece is big enough to read, within its span and under nothing"
+    with Roots = WideRoots {} {
+  set_time_limit(3m)
+  age = each(0ms, 500ms)
+  tab = begin_by_touch("Drizzle", 1280, 800)
+  wait(age)
+
+  // The pause holds the piece where it is.
+  tab.press("escape")
+  spoiled = windows.filter(((width, height)) => {
+    tab.resize(width, height)
+    wait(250ms)
+    piece = piece_box(tab, 2, label: "-NESS")
+    piece.height < 8.0 or not is_inside(piece, span_box(tab, 2)) or is_covered(tab, piece)
+  })
+
+  expect spoiled == []
+}
+
+test "in every window, a tap on the piece drops it, even just above a full word on a sagging wire" {
+  set_time_limit(5m)
+  tab = begin_by_touch("Drizzle", 1280, 800)
+  for (width, height) in windows {
+    tab.resize(width, height)
+
+    // Each RE is tapped later in its fall than the last, and at its top or its bottom in turn.
+    for i, age in [500ms, 1s, 2s, 13.25s] {
+      wait(age)
+      piece = piece_box(tab, 2)
+      tap_at(tab, middle_x(piece), piece.y + (if i % 2 == 0 { 1.0 } else { piece.height - 1.0 }))
+      expect (width, height, figures(tab)[1]) == (width, height, "6:{i + 1}0 pm")
+    }
+
+    expect words(tab) == "DO TRY REREREMAKE PAINT RUN"
+    tab.press("escape")
+    tab.tap("Give up this night")
+    tab.tap("Play Drizzle")
+  }
 }

@@ -1,6 +1,8 @@
 // Most of these tests use the built-in families, as a player would.
 import test_tabs { BoundingBox, BrowserTab, css, open_blank_tab, open_tab, wait }
-import ../player { EchoRoots, PlainWinds, begin, drop_on, figures, steer, words }
+import ../player {
+  EchoRoots, PlainWinds, WideRoots, begin, drop_on, figures, is_inside, steer, windows, words,
+}
 import ../roots { Roots }
 import ../rules/families { Family }
 import ../winds { Winds }
@@ -53,18 +55,6 @@ RichRoots is Roots {
     List.filled(5, Family { root, forms: ["RE{root}", "RERE{root}", "RERERE{root}"] })
   }
 }
-
-fn is_inside(inner: BoundingBox, outer: BoundingBox) -> Bool {
-  outer.x <= inner.x
-    and outer.y <= inner.y
-    and inner.x + inner.width <= outer.x + outer.width
-    and inner.y + inner.height <= outer.y + outer.height
-}
-
-const windows: List<(Int, Int)> = [
-  (320, 568), (360, 640), (390, 700), (768, 1024),
-  (568, 320), (600, 280), (640, 300), (740, 360), (1024, 480),
-]
 
 // The windows in which a button or a figure is off the screen, or a label spills out of its button.
 fn cramped_windows(tab: BrowserTab) -> List<(Int, Int)> {
@@ -130,15 +120,6 @@ fn are_apart(one: BoundingBox, other: BoundingBox) -> Bool {
     or other.x + other.width <= one.x
     or one.y + one.height <= other.y
     or other.y + other.height <= one.y
-}
-
-// Only NESS falls, and no piece is wider.
-data WideRoots {}
-
-WideRoots is Roots {
-  fn deck(self, _seed: Int) -> List<Family> {
-    List.filled(5, Family { root: "KIND", forms: ["KINDNESS"] })
-  }
 }
 
 test "in every window the hook is big enough to tap, shows its piece and covers nothing"
