@@ -28,6 +28,9 @@ For 0.3 s after a move or a dialog, a press on the picture only steers, and for 
 a press on the hook does nothing. In the night's report, point at a word to see how it peels, or use
 Tab and ← →.
 
+A piece starts below the figures and the toolbar, large enough to read, and is never wider than its
+span. A tap on it drops it wherever it has got to, even just above a full word.
+
 There are three weathers. A drizzle shows what each piece would make, and its wire bears 40 kg.
 Freezing rain has no hints, and 36 kg. An ice storm is faster, with 32 kg and two crew visits in
 place of three. The word book lists every form that's accepted, in alphabetical order. The browser
@@ -194,9 +197,10 @@ letters.
   Others read the canvas's pixels for the sag, the falling piece, the forecast's mark, the flying ice
   and the blackout.
 - The hook on the page: that its piece starts from the top and keeps the aim, its dimming, its
-  "No fit", its name for a screen reader, and that a pause or a held key doesn't use it. In nine
-  windows with a touch screen, it's at least 44 pixels each way, and clear of the picture, the caption
-  and the gauges.
+  "No fit", its name for a screen reader, and that a pause or a held key doesn't use it. With a
+  touch screen, it's at least 44 pixels each way, and clear of the picture, the caption and the gauges.
+- That nothing is drawn over a new piece, and that a tap on the piece drops it. These and the other
+  tests of the layout try the windows that site/src/player.tests lists.
 - That the points which rise from one span are never drawn over each other. Those of neighboring
   spans can be, as REVIEWS.md says.
 

@@ -39,14 +39,36 @@ main > :not(dialog) { grid-column: 1 / -1; }
 main > .hook { grid-column: 2; width: 8.5rem; margin: 0.125rem 2vw 0.125rem 0; }
 main:has(> .hook) > .caption { grid-column: 1; }
 
-.stage { position: relative; container-type: size; user-select: none; }
-canvas { display: block; width: 100%; height: 100%; touch-action: none; }
+/* No piece is ever in the top 70 of the picture's 700 units, so the header lies over those. If it
+   needs more room, the picture starts lower down, and the clouds' color fills the gap. */
+.stage {
+  position: relative;
+  display: grid;
+  grid-template: minmax(10%, auto) minmax(0, 1fr) / 100%;
+  container-type: size;
+  background: #151c3a;
+  user-select: none;
+}
+
+canvas {
+  position: absolute;
+  grid-area: 2 / 1 / 3 / 2;
+  bottom: 0;
+  width: 100%;
+  height: calc(100% * 700 / 630);
+  touch-action: none;
+}
+
+/* A browser moves a finger's tap to the nearest thing that seems to react, so without this it would
+   take a tap on a new piece for one on the toolbar. */
+canvas:active { outline: none; }
 
 .stage > header {
-  position: absolute;
-  inset: 0.5rem max(2%, 0.6rem) auto;
+  position: relative;
   display: flex;
   align-items: center;
+  align-self: start;
+  margin: 0.5rem max(2%, 0.6rem) 0;
 }
 
 .caption {
@@ -95,5 +117,6 @@ td.book-word { color: var(--lamp); font-weight: 700; }
 @media (height < 30rem) {
   main { grid-template-rows: minmax(0, 1fr) minmax(1.4rem, auto) minmax(4.5rem, auto); }
   main > :not(dialog) { grid-column: 1; }
+  .stage > header { margin-top: 0; }
   main > .hook { grid-area: 1 / 2 / -1; align-self: center; width: 3.25rem; height: 6rem; margin: 0.25rem; }
 }

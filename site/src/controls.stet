@@ -1,8 +1,9 @@
 // The keys and the pointer.
 import widgets/shortcuts { Command }
 import ./rules/line { Position }
+import ./scene { hanger_length }
 import ./session { Turn }
-import ./stage
+import ./stage { Stage }
 
 pub type Action = left | right | drop | knock | hook | pause
 
@@ -97,9 +98,19 @@ fn move_under(event: PointerEvent) -> Move? {
   // The second half of a double click mustn't make another move.
   if not session.has_settled { return none }
   at = span_under(event)
-  is_below_wire = event.y / event.height * stage.height > stage.wire_y
-  if is_below_wire and session.subject.line.spans[at].word.is_full() { return :knock(at) }
+  scale = stage.height / event.height
+  is_at_word = event.y * scale > word_top(Stage { width: event.width * scale }, at)
+  if is_at_word and session.subject.line.spans[at].word.is_full() { return :knock(at) }
   if at == session.aim { :drop } else { none }
+}
+
+// A press below this is meant for the span's word. It's level with the poles' tops, unless the
+// piece has followed a sagging wire down past them.
+fn word_top(on: Stage, at: Position) -> F64 {
+  falling = session.subject.falling else return stage.wire_y
+  if at != session.aim { return stage.wire_y }
+  bottom = session.scene.piece_point(on, falling, at).y + falling.place(on).height / 2.0
+  max(stage.wire_y, bottom + hanger_length)
 }
 
 fn make(move: Move) {

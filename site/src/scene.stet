@@ -5,10 +5,17 @@ import ./rules/line { Line, Position, Span, positions, span_count }
 import ./rules/pieces { Piece }
 import ./rules/wind { Strike }
 import ./rules/word { Word }
-import ./stage { Point, Stage, wire_y }
+import ./stage { Point, Stage, cloud_y, wire_y }
+import ./tiles { Placed, Tile, kind_of }
 
 // `descent` runs from 0 in the clouds to 1 at the wire.
 pub data Falling { piece: Piece, descent: F64 }
+
+// The piece is never wider than its span, so a tap on it is a tap on that span.
+pub fn Falling.place(self, on: Stage) -> Placed {
+  tile = Tile { letters: @piece.label(), kind: kind_of(@piece) }
+  tile.place(min((on.span_width() / 8.0).clamp(22, 54), (on.span_width() - 2.0) / tile.place(1).width))
+}
 
 pub data Subject {
   line: Line,
@@ -59,6 +66,9 @@ pub type EffectKind =
 pub data Effect { at: Position, kind: EffectKind, age: F64 = 0.0 }
 
 const effect_seconds = 2.2
+
+// A word hangs this far below its wire.
+pub const hanger_length = 24.0
 
 // `time` drives the rain, the clouds and the wind, and stands still for someone who has asked for
 // less motion, which `is_calm` says. `aim` glides from span to span.
@@ -139,5 +149,11 @@ pub fn Scene.wire_point(self, on: Stage, at: Position, along: F64) -> Point {
 
 // The middle of the top edge of a span's word.
 pub fn Scene.word_point(self, on: Stage, at: Position) -> Point {
-  Point { x: on.middle(at) + @swing_x(on, at), y: @wire_point(on, at, 0.5).y + 24.0 }
+  Point { x: on.middle(at) + @swing_x(on, at), y: @wire_point(on, at, 0.5).y + hanger_length }
+}
+
+// The middle of the falling piece, which comes to rest on the wire of the span that it's aimed at.
+pub fn Scene.piece_point(self, on: Stage, falling: Falling, aim: Position) -> Point {
+  landing_y = @wire_point(on, aim, 0.5).y - falling.place(on).height / 2.0
+  Point { x: on.x(@aim + 0.5), y: cloud_y + (landing_y - cloud_y) * falling.descent }
 }

@@ -2,6 +2,8 @@
 import ./rules/line { Position, span_count }
 
 pub const height = 700.0
+
+// A piece starts with its middle here. style.css keeps the header above the tallest one.
 pub const cloud_y = 118.0
 pub const wire_y = 340.0
 pub const road_y = 668.0

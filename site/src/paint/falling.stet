@@ -3,8 +3,7 @@ import browser
 import ../rules/line { Position }
 import ../scene { Falling, Scene }
 import ../stage { Stage, cloud_y }
-import ../tiles { Tile, kind_of }
-import ./brush { Pen, glow, mix }
+import ./brush { Pen, glow }
 import ./lettering
 
 pub fn paint_beam(pen: Pen, on: Stage, scene: Scene) {
@@ -16,12 +15,10 @@ pub fn paint_beam(pen: Pen, on: Stage, scene: Scene) {
 }
 
 pub fn paint_piece(pen: Pen, on: Stage, scene: Scene, falling: Falling, aim: Position) {
-  tile = Tile { letters: falling.piece.label(), kind: kind_of(falling.piece) }
-  placed = tile.place((on.span_width() / 8.0).clamp(22, 54))
-  landing_y = scene.wire_point(on, aim, 0.5).y - placed.height / 2.0
-  size = min(0.3 + falling.descent * 30.0, 1.0)
+  (placed, point) = (falling.place(on), scene.piece_point(on, falling, aim))
+  size = min(0.8 + falling.descent * 10.0, 1.0)
   pen.save()
-  pen.translate(on.x(scene.aim + 0.5), mix(cloud_y, landing_y, falling.descent))
+  pen.translate(point.x, point.y)
   pen.rotate(0.05 * (scene.time * 2.2).sin() + (F64(aim) - scene.aim).clamp(-1, 1) * 0.3)
   pen.scale(size, size)
   glow(pen, 0, 0, placed.width, "170 225 255", 0.35)

@@ -4,6 +4,7 @@ import ../player {
   windows, words,
 }
 import ../roots { Roots }
+import ../tiles { Tile }
 
 with test_tabs, Roots = EchoRoots {}
 
@@ -98,16 +99,18 @@ test "in every window, a tap on the piece drops it, even just above a full word 
   tab = begin_by_touch("Drizzle", 1280, 800)
   for (width, height) in windows {
     tab.resize(width, height)
+    for _ in 0..2 { tab.press("right") }
 
-    // Each RE is tapped later in its fall than the last, and at its top or its bottom in turn.
+    // The last span is under the toolbar. Each RE is tapped later in its fall than the one before,
+    // and at its top or its bottom in turn.
     for i, age in [500ms, 1s, 2s, 13.25s] {
       wait(age)
-      piece = piece_box(tab, 2)
+      piece = piece_box(tab, 4)
       tap_at(tab, middle_x(piece), piece.y + (if i % 2 == 0 { 1.0 } else { piece.height - 1.0 }))
       expect (width, height, figures(tab)[1]) == (width, height, "6:{i + 1}0 pm")
     }
 
-    expect words(tab) == "DO TRY REREREMAKE PAINT RUN"
+    expect words(tab) == "DO TRY MAKE PAINT RERERERUN"
     tab.press("escape")
     tab.tap("Give up this night")
     tab.tap("Play Drizzle")
