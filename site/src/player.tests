@@ -106,6 +106,29 @@ pub fn retry_drizzle(tab: BrowserTab, play: fn() -> Bool) {
   panic("no night went that way")
 }
 
+// Builds the line, given the labels of each span's pieces in order. Any window will do.
+pub fn build_line(tab: BrowserTab, plan: [Str]) {
+  retry_drizzle(tab, () => {
+    var wanted = plan.map(labels => labels.words().list())
+    while wanted.any(labels => not labels.is_empty()) {
+      falling = picture(tab)
+      at = wanted.find_last_where(it => it.first() is some(next) and falling.starts_with("{next} "))
+        else return false
+      _ = wanted[at].remove(0)
+      steer_by_keys(tab, at)
+      tab.press("down")
+      wait(500ms)
+    }
+
+    true
+  })
+}
+
+pub fn steer_by_keys(tab: BrowserTab, at: Int) {
+  aim = tab.count(css(".gauge:has(~ .aimed)"))
+  for _ in 0..(at - aim).abs() { tab.press(if at < aim { "left" } else { "right" }) }
+}
+
 pub fn is_town_lit(tab: BrowserTab) -> Bool {
   List.filled_by(30, i => tab.color_at(css("canvas"), F64(60 + i * 4), 600)).any(it => it.r > 120)
 }

@@ -1,5 +1,8 @@
 import test_tabs { BrowserTab, css, wait }
-import ../player { EchoRoots, PlainWinds, begin, caption, drop_on, figures, score, steer, words }
+import ../player {
+  EchoRoots, PlainWinds, begin, begin_by_touch, build_line, caption, drop_on, figures, knock_button,
+  score, steer, tap_at, words,
+}
 import ../roots { Roots }
 import ../rules/families { Family }
 import ../rules/samples { deck_of }
@@ -84,4 +87,30 @@ test "the gauges and the hint show the way through the last gust" with Roots = L
   expect score(tab) == before + 20 + 880
   expect caption(tab) == "GRACEFUL + NESS = GRACEFULNESS. The 22 kg gust scored 880."
   expect in_gust(tab) == ["", "", "", "", ""] and tab.is_visible("The wind has dropped.")
+}
+
+data ZoomRoots {}
+
+ZoomRoots is Roots {
+  fn deck(self, _seed: Int) -> List<Family> {
+    deck_of(
+      "honor dishonor dishonorable\n\nattract attractive\n\njoy\n\n"
+        + "will willing unwilling unwillingly\n\ndeny deniable undeniable\n\nlaw lawful"
+    )
+  }
+}
+
+// test/large_font.py tries a 24 px font, which a tab here can't be given.
+test "on a zoomed phone, a tap at either end of Knock off does just that"
+    with Roots = ZoomRoots {} {
+  set_time_limit(2m)
+  is_right_end = each(true, false)
+  tab = begin_by_touch("Drizzle", 260, 443)
+  wait(1s)
+  build_line(tab, ["DIS- -ABLE", "-IVE", "", "-ING UN- -LY", "-ABLE UN-"])
+  expect words(tab) == "DISHONORABLE ATTRACTIVE JOY UNWILLINGLY UNDENIABLE"
+  expect figures(tab) == ["130", "7:20 pm", "3"] and tab.count(css(".outlook")) == 1
+  button = tab.bounding_box(knock_button(3))
+  tap_at(tab, button.x + (if is_right_end { button.width - 1.0 } else { 1.0 }), button.y + 15.0)
+  expect figures(tab) == ["680", "7:20 pm", "3"] and words(tab).ends_with(" LAW UNDENIABLE")
 }
