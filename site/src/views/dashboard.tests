@@ -1,7 +1,7 @@
 import test_tabs { BrowserTab, css, wait }
 import ../player {
   EchoRoots, PlainWinds, begin, begin_by_touch, build_line, caption, drop_on, figures, knock_button,
-  score, steer, tap_at, words,
+  layout_faults, layout_faults_in_every_window, score, steer, steer_by_keys, tap_at, words,
 }
 import ../roots { Roots }
 import ../rules/families { Family }
@@ -110,7 +110,37 @@ test "on a zoomed phone, a tap at either end of Knock off does just that"
   build_line(tab, ["DIS- -ABLE", "-IVE", "", "-ING UN- -LY", "-ABLE UN-"])
   expect words(tab) == "DISHONORABLE ATTRACTIVE JOY UNWILLINGLY UNDENIABLE"
   expect figures(tab) == ["130", "7:20 pm", "3"] and tab.count(css(".outlook")) == 1
+  expect layout_faults(tab) == []
   button = tab.bounding_box(knock_button(3))
   tap_at(tab, button.x + (if is_right_end { button.width - 1.0 } else { 1.0 }), button.y + 15.0)
   expect figures(tab) == ["680", "7:20 pm", "3"] and words(tab).ends_with(" LAW UNDENIABLE")
+}
+
+// Only RE falls. The first two roots are dead ends, and each of the others scores 2,000.
+data RichRoots {}
+
+RichRoots is Roots {
+  fn deck(self, _seed: Int) -> List<Family> {
+    root = "O".repeat(34)
+    rich = Family { root, forms: ["RE{root}", "RERE{root}", "RERERE{root}"] }
+    deck_of("try retry\n\nice") + List.filled(30, rich)
+  }
+}
+
+test "every window has room for the widest figures, labels and warnings" with Roots = RichRoots {} {
+  set_time_limit(5m)
+  tab = begin_by_touch("Drizzle", 320, 568)
+  wait(1s)
+  for piece in 1..=40 {
+    at = if piece <= 30 { 4 } else if piece <= 31 { 0 } else if piece <= 34 { 2 } else { 3 }
+    steer_by_keys(tab, at)
+    tab.press("down")
+    if piece <= 30 and piece % 3 == 0 { tab.press("up") }
+    wait(500ms)
+  }
+
+  tab.press("h")
+  expect figures(tab)[..2] == ["20,730", "12:40 am"] and tab.count(css(".past-limit")) == 1
+  expect tab.has_text(knock_button(0), "dead end") and tab.has_text(knock_button(2), "+8,000")
+  expect layout_faults_in_every_window(tab) == []
 }

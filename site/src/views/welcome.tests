@@ -1,7 +1,8 @@
 // Most of these tests use the built-in families, as a player would.
 import test_tabs { BoundingBox, BrowserTab, css, open_blank_tab, open_tab, wait }
 import ../player {
-  EchoRoots, PlainWinds, WideRoots, begin, drop_on, figures, is_inside, steer, windows, words,
+  EchoRoots, PlainWinds, WideRoots, begin, drop_on, figures, is_inside,
+  layout_faults_in_every_window, steer, windows, words,
 }
 import ../roots { Roots }
 import ../rules/families { Family }
@@ -84,6 +85,7 @@ test "every button and figure fits every window, with a high score"
   tab.reload()
   expect tab.is_visible("Best: 17,020")
   expect (in_play, cramped_windows(tab)) == ([], [])
+  expect layout_faults_in_every_window(tab) == []
 }
 
 // The windows in which the wind's words are off the screen, out of their gauge or over each other.
@@ -106,7 +108,7 @@ test "a gust's warnings and its caption fit every window"
   for at in [0; 9][..] + [1, 4] { drop_on(tab, at) }
   steer(tab, 1)
   expect tab.is_visible("Would snap the wire (44 kg)") and tab.count(css(".past-limit")) == 1
-  expect muddled_windows(tab) == []
+  expect muddled_windows(tab) == [] and layout_faults_in_every_window(tab) == []
 
   tab.resize(1280, 800)
   tab.click(css(".gauge:nth-child(2) button"))
