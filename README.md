@@ -8,9 +8,14 @@ dawn.
 It's written in Stet, whose pages are experimental. It has been tried only in Chromium.
 
     stet run --watch    # serves it on port 8080, and needs Node 22.15 or later
-    stet test           # the page tests need Chromium
+    stet test           # the page tests need Chromium, and --scripts needs Python too
     stet prove
     stet release        # writes the site to site/dist
+
+**The smallest window** that it's made for is 260 × 443 upright, which is a phone zoomed to 150%, or
+568 × 280 on its side. Those grow with the browser's font, so 24 px in place of 16 needs 390 × 664
+upright. In any window that's at least as wide and as high as one of them, every figure and button is
+whole, each gauge is under its own span, and a tap on the piece or a button acts on that alone.
 
 ## How to play
 
@@ -199,8 +204,9 @@ letters.
 - The hook on the page: that its piece starts from the top and keeps the aim, its dimming, its
   "No fit", its name for a screen reader, and that a pause or a held key doesn't use it. With a
   touch screen, it's at least 44 pixels each way, and clear of the picture, the caption and the gauges.
-- That nothing is drawn over a new piece, and that a tap on the piece drops it. These and the other
-  tests of the layout try the windows that site/src/player.tests lists.
+- That nothing is drawn over a new piece, that a tap on the piece drops it, and that no figure or
+  button is off the screen or over another. The tests of the layout try the windows that
+  site/src/player.tests lists, and test/large_font.py tries a 24 px font in one.
 - That the points which rise from one span are never drawn over each other. Those of neighboring
   spans can be, as REVIEWS.md says.
 

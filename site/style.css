@@ -66,6 +66,7 @@ canvas:active { outline: none; }
 .stage > header {
   position: relative;
   display: flex;
+  flex-wrap: wrap;
   align-items: center;
   align-self: start;
   margin: 0.5rem max(2%, 0.6rem) 0;
@@ -113,10 +114,18 @@ td.book-word { color: var(--lamp); font-weight: 700; }
   main > .hook { width: 3.5rem; min-height: 3.125rem; }
 }
 
-/* A phone on its side has little height to spare, so there the hook is at the edge. */
+@media (width < 20rem) {
+  .stage > header { margin-inline: 0.25rem; }
+}
+
 @media (height < 30rem) {
+  .stage > header { margin-top: 0; }
+}
+
+/* A phone on its side has little height to spare, so there the hook is at the edge. A zoomed phone
+   can be as low when it's upright, but needs all of its width for the gauges. */
+@media (height < 30rem) and (width >= 30rem) {
   main { grid-template-rows: minmax(0, 1fr) minmax(1.4rem, auto) minmax(4.5rem, auto); }
   main > :not(dialog) { grid-column: 1; }
-  .stage > header { margin-top: 0; }
   main > .hook { grid-area: 1 / 2 / -1; align-self: center; width: 3.25rem; height: 6rem; margin: 0.25rem; }
 }

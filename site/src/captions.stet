@@ -64,7 +64,8 @@ pub fn hook(done: Hooking) -> Text {
   match done {
     :hang(piece, none) => "{piece.letters} is on the hook."
     :hang(piece, some(freed)) => "{piece.letters} is on the hook, and {freed.letters} is falling."
-    :throw_away(piece, thrown) => "{piece.letters} is on the hook. {thrown.letters} fit no word, so it was thrown away."
+    :throw_away(piece, thrown) =>
+      "{piece.letters} is on the hook. {thrown.letters} fit no word, so it was thrown away."
     :nothing_falling => "Nothing is falling, so the hook can’t be used."
     :must_land_first => "A piece must land before the hook can be used again."
   }

@@ -30,7 +30,7 @@ pub fn begin(weather: Str) -> BrowserTab {
 
 // These run from the smallest windows that the game is made for to very tall and very wide ones.
 pub const windows: List<(Int, Int)> = [
-  (260, 443), (260, 700), (290, 490), (312, 531), (400, 443), (479, 443),
+  (260, 443), (260, 700), (290, 490), (312, 531), (479, 443), (480, 443),
   (320, 568), (320, 900), (360, 640), (375, 553), (390, 700), (768, 1024),
   (568, 280), (568, 320), (600, 280), (640, 300), (740, 360), (844, 340), (844, 390), (1024, 480),
   (1280, 800), (2000, 500),
@@ -71,7 +71,8 @@ pub fn span_box(tab: BrowserTab, at: Int) -> BoundingBox {
 pub fn layout_faults(tab: BrowserTab) -> List<Text> {
   var faults = List<Text>()
   parts = css("dt, dd, button, h1, hgroup p, .outlook, .hint, .caption, .layers, .strain, .in-gust")
-  (window, boxes) = (tab.bounding_box(css("main")), tab.bounding_boxes(parts).map(box => trimmed(box)))
+  (window, boxes) =
+    (tab.bounding_box(css("main")), tab.bounding_boxes(parts).map(box => trimmed(box)))
   for i, box in boxes {
     if not is_inside(box, window) { faults.push("part {i} is off the screen") }
     if boxes[..i].any(other => other.overlaps(box)) { faults.push("part {i} is over another") }
@@ -171,7 +172,9 @@ pub fn build_line(tab: BrowserTab, plan: [Str]) {
 
 pub fn steer_by_keys(tab: BrowserTab, at: Int) {
   aim = tab.count(css(".gauge:has(~ .aimed)"))
-  for _ in 0..(at - aim).abs() { tab.press(if at < aim { "left" } else { "right" }) }
+  for _ in 0..(at - aim).abs() {
+    tab.press(if at < aim { "left" } else { "right" })
+  }
 }
 
 pub fn is_town_lit(tab: BrowserTab) -> Bool {

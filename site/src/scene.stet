@@ -14,7 +14,9 @@ pub data Falling { piece: Piece, descent: F64 }
 // The piece is never wider than its span, so a tap on it is a tap on that span.
 pub fn Falling.place(self, on: Stage) -> Placed {
   tile = Tile { letters: @piece.label(), kind: kind_of(@piece) }
-  tile.place(min((on.span_width() / 8.0).clamp(22, 54), (on.span_width() - 2.0) / tile.place(1).width))
+  tile.place(
+    min((on.span_width() / 8.0).clamp(22, 54), (on.span_width() - 2.0) / tile.place(1).width)
+  )
 }
 
 pub data Subject {

@@ -88,3 +88,15 @@ kbd { border-color: currentColor; background: none; color: inherit; opacity: 0.7
   .gust { height: 0.85rem; margin-block: -0.2rem -0.1rem; }
   button { height: 1.9rem; }
 }
+
+/* These are for a zoomed phone, or one with a large font. */
+@media (width < 20rem) {
+  dl { gap: 0.45rem; }
+  dd { font-size: 0.85rem; }
+  dt span { position: absolute; width: 1px; overflow: hidden; clip-path: inset(50%); }
+  .gauge { padding-inline: 1px; }
+  .strain { font-size: 0.7rem; line-height: 1; text-align: center; }
+  .strain b { display: block; margin-top: 0.1rem; }
+  .in-gust { gap: 0.1em; font-size: min(0.75rem, 4.1vw); }
+  button { height: 2.5rem; font-size: min(0.75rem, 4vw); white-space: normal; }
+}

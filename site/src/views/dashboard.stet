@@ -9,7 +9,7 @@ pub view Figures(game: Game) {
   <dl>
     <div><dt>"Score"</dt><dd class="score">{game.score().with_commas()}</dd></div>
     <div><dt>"Dawn at 6"</dt><dd class="clock">{game.clock()}</dd></div>
-    <div><dt>"Crew visits"</dt><dd class="visits">{game.crew_visits}</dd></div>
+    <div><dt>"Crew"<span>" visits"</span></dt><dd class="visits">{game.crew_visits}</dd></div>
   </dl>
 }
 

@@ -1,10 +1,5 @@
 /* In a low window it moves up, to leave room for the forecast. */
-.track { position: absolute; top: min(78%, 100% - 2.5rem); translate: -50%; pointer-events: none; }
-
-@container (width < 60rem) {
-  .first { translate: max(-50%, -10cqw); }
-  .last { translate: min(-50%, 10cqw - 100%); }
-}
+.track { position: absolute; top: min(78%, 100% - 2.5rem); pointer-events: none; }
 
 .hint {
   margin: 0;

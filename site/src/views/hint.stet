@@ -26,8 +26,7 @@ pub view Hint(game: Game, at: Position) {
   <div
     class="track"
     style.left="{percent}%"
-    class.first={percent < 20.0}
-    class.last={percent > 80.0}
+    style.translate="clamp({1.0 - percent}cqw, -50%, {99.0 - percent}cqw - 100%)"
   >
     match outcome {
       :grows(form) => <p class="hint good">"✓ {form}"</p>

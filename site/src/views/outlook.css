@@ -15,7 +15,7 @@
   border-radius: 1em;
   background: rgb(11 17 38 / 0.88);
   color: var(--wind);
-  font-size: clamp(0.8rem, 1.4cqw, 1.1rem);
+  font-size: min(clamp(0.8rem, 1.4cqw, 1.1rem), 4.4cqw);
   font-weight: 700;
   line-height: 1.2;
   white-space: nowrap;

@@ -52,3 +52,13 @@ button .best { font-weight: 700; }
 @media (height < 30rem) {
   .forecast { padding-block: 0.2rem; }
 }
+
+/* In a small upright window, the title starts below the toolbar. */
+@media (width < 30rem) and (height < 36rem) {
+  hgroup { inset: 3.25rem 0.25rem 54%; align-content: start; gap: 0.5cqh; }
+  p { line-height: 1.2; }
+}
+
+@media (width < 20rem) {
+  button small { font-size: 0.7rem; }
+}
