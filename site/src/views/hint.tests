@@ -1,5 +1,8 @@
-import test_tabs { css }
-import ../player { EchoRoots, PlainWinds, begin, drop_on, knock_button, steer }
+import test_tabs { BrowserTab, css, wait }
+import ../player {
+  EchoRoots, PlainWinds, begin, begin_by_touch, build_line, drop_on, knock_button, middle_x,
+  picture, span_box, steer, steer_by_keys, words,
+}
 import ../roots { Roots }
 import ../rules/families { Family }
 import ../rules/samples { deck_of }
@@ -50,4 +53,64 @@ test "the hint counts the wind only when it's one piece away"
 
 test "the other weathers give no hints" with test_tabs, Roots = EchoRoots {} {
   expect begin(each("Freezing rain", "Ice storm")).count(css(".hint")) == 0
+}
+
+// On an upright screen a word is a stack of tiles, so the hint can only hide one by crossing it.
+fn does_hint_cross_a_tile(tab: BrowserTab) -> Bool {
+  y = tab.bounding_box(css(".hint")).y - tab.bounding_box(css("canvas")).y
+  [0, 1, 2, 3, 4].any(at => {
+    middle = middle_x(span_box(tab, at))
+    [-6.0, -2.0, 2.0, 6.0].any(right => tab.color_at(css("canvas"), middle + right, y).g > 165)
+  })
+}
+
+fn expect_clear_hints(tab: BrowserTab) {
+  for (width, height) in [(320, 568), (375, 553), (768, 1024)] {
+    tab.resize(width, height)
+    for at in 0..5 {
+      steer_by_keys(tab, at)
+      wait(250ms)
+      expect (width, at, does_hint_cross_a_tile(tab)) == (width, at, false)
+      expect not tab.bounding_box(css(".hint")).overlaps(tab.bounding_box(css(".outlook")))
+    }
+  }
+}
+
+data HeavyRoots {}
+
+HeavyRoots is Roots {
+  fn deck(self, _seed: Int) -> List<Family> {
+    deck_of(
+      "honor dishonor dishonorable dishonorableness\n\n"
+        + "attract attractive unattractive unattractiveness\n\njoy enjoy enjoyable unenjoyable\n\n"
+        + "will willing unwilling unwillingly\n\ndeny deniable undeniable undeniability"
+    )
+  }
+}
+
+test "the hint hides no letter of a heavy line"
+    with test_tabs, Roots = HeavyRoots {}, Winds = PlainWinds {} {
+  set_time_limit(5m)
+  tab = begin_by_touch("Drizzle", 320, 568)
+  wait(1s)
+  build_line(tab, [
+    "DIS- -ABLE", "-IVE UN- -NESS", "EN- -ABLE UN-", "-ING UN- -LY", "-ABLE UN- -ITY",
+  ])
+  expect words(tab) == "DISHONORABLE UNATTRACTIVENESS UNENJOYABLE UNWILLINGLY UNDENIABILITY"
+  expect tab.texts(css(".strain b")) == ["23", "33", "32", "31", "25"]
+  steer_by_keys(tab, 1)
+  wait(2s)
+  expect picture(tab) == "-NESS is falling toward UNATTRACTIVENESS"
+  expect tab.texts(css(".hint, .outlook"))
+    == ["Would snap the wire", "Gust of 6 kg on span 2, in 4 pieces"]
+  expect_clear_hints(tab)
+}
+
+test "the hint hides no letter of a full word under the whole 40 kg"
+    with test_tabs, Roots = EchoRoots {} {
+  set_time_limit(3m)
+  tab = begin("Drizzle")
+  for _ in 0..10 { drop_on(tab, 1) }
+  wait(2s)
+  expect_clear_hints(tab)
 }
