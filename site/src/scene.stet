@@ -154,6 +154,11 @@ pub fn Scene.word_point(self, on: Stage, at: Position) -> Point {
   Point { x: on.middle(at) + @swing_x(on, at), y: @wire_point(on, at, 0.5).y + hanger_length }
 }
 
+// How far a span's word has turned about that point, in radians.
+pub fn Scene.word_tilt(self, at: Position) -> F64 {
+  0.016 * (@time * 1.3 + F64(at) * 1.7).sin() - 0.35 * @swing(at)
+}
+
 // The middle of the falling piece, which comes to rest on the wire of the span that it's aimed at.
 pub fn Scene.piece_point(self, on: Stage, falling: Falling, aim: Position) -> Point {
   landing_y = @wire_point(on, aim, 0.5).y - falling.place(on).height / 2.0

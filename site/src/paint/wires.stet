@@ -72,7 +72,7 @@ fn paint_hanging_word(pen: Pen, on: Stage, scene: Scene, at: Position, span: Spa
   stroke_through(pen, hanger, "#b5d6f5", 1.5)
   pen.save()
   pen.translate(hook.x, hook.y)
-  pen.rotate(0.016 * (scene.time * 1.3 + F64(at) * 1.7).sin() - 0.35 * scene.swing(at))
+  pen.rotate(scene.word_tilt(at))
   pen.scale(scene.word_size(at), scene.word_size(at))
   if span.word.is_full() {
     lettering.paint_halo(pen, span.word, on.span_width(), scene.time)

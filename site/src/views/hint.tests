@@ -1,11 +1,16 @@
 import test_tabs { BrowserTab, css, wait }
 import ../player {
   EchoRoots, PlainWinds, begin, begin_by_touch, build_line, drop_on, knock_button, middle_x,
-  picture, span_box, steer, steer_by_keys, words,
+  picture, span_box, steer, steer_by_keys, windows, words,
 }
 import ../roots { Roots }
 import ../rules/families { Family }
-import ../rules/samples { deck_of }
+import ../rules/line { Line, Span }
+import ../rules/pieces { Piece }
+import ../rules/samples { built, deck_of }
+import ../rules/wind { Gust, Strike }
+import ../scene { Scene, Subject }
+import ../tiles
 import ../winds { Winds }
 
 // Only RE falls at first. It leads somewhere on DO, nowhere on TRY, and doesn't fit the rest.
@@ -113,4 +118,64 @@ test "the hint hides no letter of a full word under the whole 40 kg"
   for _ in 0..10 { drop_on(tab, 1) }
   wait(2s)
   expect_clear_hints(tab)
+}
+
+fn under(kilograms: Int) -> Subject {
+  var spans = List.filled(5, Span { word: built("HAP", []) })
+  spans[2].loose = List.filled(kilograms / 2, Piece.y)
+  Subject { line: Line { spans }, limit: 40 }
+}
+
+// The heaviest piece lands on the middle span, and with any gust that takes it just to the limit.
+fn heaviest_scenes() -> List<Scene> {
+  var scenes = List<Scene>()
+  for force in [0, 4, 8, 14, 22] {
+    var moving = Scene()
+    for _ in 0..60 { moving.advance(under(32 - force), 0.05) }
+    if force > 0 {
+      moving.show(2, :gust(Strike { gust: Gust { at: 2, force }, is_ridden_out: true }))
+    }
+
+    for _ in 0..60 {
+      moving.advance(under(40 - force), 0.025)
+      scenes.push(moving)
+    }
+  }
+
+  scenes
+}
+
+// How far down the stage a letter of the middle span's word ever comes. These are the shortest full
+// word, which has the largest letters, and one of the longest.
+fn lowest_letter(on: Stage, scenes: [Scene]) -> F64 {
+  var lowest = 0.0
+  for word in [built("EASE", [:y, :un, :ly]), built("ATTRACT", [:ive, :un, :ness])] {
+    for placed in tiles.lay_out(word, on.span_width()) {
+      bottom = placed.y + placed.height - 0.3 * placed.font_size
+      reach = max(-placed.x, placed.x + placed.width) - 0.28 * placed.font_size
+      for it in scenes {
+        tilt = it.word_tilt(2).abs()
+        lowest = max(lowest, it.word_point(on, 2).y + bottom * tilt.cos() + reach * tilt.sin())
+      }
+    }
+  }
+
+  lowest
+}
+
+test "in every window, no letter can sag, bounce or swing down to the hint or the forecast"
+    with test_tabs, Roots = EchoRoots {} {
+  set_time_limit(3m)
+  (tab, scenes) = (begin_by_touch("Drizzle", 1280, 800), heaviest_scenes())
+  wait(1s)
+  for _ in 0..6 { drop_on(tab, 0) }
+  hiding = windows.filter(((width, height)) => {
+    tab.resize(width, height)
+    canvas = tab.bounding_box(css("canvas"))
+    scale = canvas.height / stage.height
+    lowest = canvas.y + scale * lowest_letter(Stage { width: canvas.width / scale }, scenes)
+    tab.bounding_boxes(css(".hint, .outlook")).any(box => box.y < lowest)
+  })
+
+  expect hiding == []
 }
