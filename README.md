@@ -34,7 +34,8 @@ a press on the hook does nothing. In the night's report, point at a word to see 
 Tab and ← →.
 
 A piece starts below the figures and the toolbar, large enough to read, and is never wider than its
-span. A tap on it drops it wherever it has got to, even just above a full word.
+span. A tap on it drops it wherever it has got to, even just above a full word. The drizzle's hint
+and the forecast are below the lowest that a word can hang, so they hide none of its letters.
 
 There are three weathers. A drizzle shows what each piece would make, and its wire bears 40 kg.
 Freezing rain has no hints, and 36 kg. An ice storm is faster, with 32 kg and two crew visits in
@@ -204,9 +205,9 @@ letters.
 - The hook on the page: that its piece starts from the top and keeps the aim, its dimming, its
   "No fit", its name for a screen reader, and that a pause or a held key doesn't use it. With a
   touch screen, it's at least 44 pixels each way, and clear of the picture, the caption and the gauges.
-- That nothing is drawn over a new piece, that a tap on the piece drops it, and that no figure or
-  button is off the screen or over another. The tests of the layout try the windows that
-  site/src/player.tests lists, and test/large_font.py tries a 24 px font in one.
+- That nothing is drawn over a new piece, that a tap on the piece drops it, that the hint hides no
+  letter, and that no figure or button is off the screen or over another. The tests of the layout try
+  the windows that site/src/player.tests lists, and test/large_font.py tries a 24 px font in one.
 - That the points which rise from one span are never drawn over each other. Those of neighboring
   spans can be, as REVIEWS.md says.
 

@@ -39,23 +39,31 @@ main > :not(dialog) { grid-column: 1 / -1; }
 main > .hook { grid-column: 2; width: 8.5rem; margin: 0.125rem 2vw 0.125rem 0; }
 main:has(> .hook) > .caption { grid-column: 1; }
 
-/* No piece is ever in the top 70 of the picture's 700 units, so the header lies over those. If it
-   needs more room, the picture starts lower down, and the clouds' color fills the gap. */
+/* The picture is 700 units high. No piece is ever in its top 70, so the header lies over those, and
+   no hanging letter is ever in its `--foot`, so the hint and the forecast lie over that. If either
+   needs more room, the picture shrinks away from it, and the clouds' color fills the gap. */
 .stage {
   position: relative;
   display: grid;
-  grid-template: minmax(10%, auto) minmax(0, 1fr) / 100%;
+  grid-template: minmax(10%, auto) minmax(0, 1fr) auto / 100%;
   container-type: size;
   background: #151c3a;
   user-select: none;
 }
 
+.stage > * { --foot: 84; }
+
+/* In a picture this wide, tiles.stet lays a word out in a row, which doesn't hang as low. */
+@container (aspect-ratio > 4 / 3) {
+  .stage > * { --foot: 120; }
+}
+
 canvas {
   position: absolute;
   grid-area: 2 / 1 / 3 / 2;
-  bottom: 0;
+  top: calc(-100% * 70 / (630 - var(--foot)));
   width: 100%;
-  height: calc(100% * 700 / 630);
+  height: calc(100% * 700 / (630 - var(--foot)));
   touch-action: none;
 }
 
@@ -70,6 +78,15 @@ canvas:active { outline: none; }
   align-items: center;
   align-self: start;
   margin: 0.5rem max(2%, 0.6rem) 0;
+}
+
+.notices {
+  position: relative;
+  display: flex;
+  flex-direction: column;
+  grid-row: 3;
+  min-height: calc(100cqh * var(--foot) / 700);
+  pointer-events: none;
 }
 
 .caption {

@@ -49,10 +49,12 @@ view Page() {
         <sheets.Toolbar/>
       </header>
       if session.game is none { <welcome.Title/> }
-      if session.is_under_way and session.game is some(game) and game.weather.has_hints {
-        <hint.Hint game={game} at={session.aim}/>
-      }
-      if session.game is some(game) { <outlook.Outlook game={game}/> }
+      <div class="notices">
+        if session.game is some(game) {
+          if game.weather.has_hints { <hint.Hint game={game} at={session.aim}/> }
+          <outlook.Outlook game={game}/>
+        }
+      </div>
     </div>
     <p class="caption" role="status">
       if session.game is none { "Choose tonight’s weather." } else { "{session.caption}" }

@@ -5,6 +5,8 @@ pub const height = 700.0
 
 // A piece starts with its middle here. style.css keeps the header above the tallest one.
 pub const cloud_y = 118.0
+
+// style.css keeps the hint below the lowest that a word can hang from here.
 pub const wire_y = 340.0
 pub const road_y = 668.0
 

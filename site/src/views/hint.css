@@ -1,5 +1,10 @@
-/* In a low window it moves up, to leave room for the forecast. */
-.track { position: absolute; top: min(78%, 100% - 2.5rem); pointer-events: none; }
+.track {
+  position: relative;
+  width: max-content;
+  height: 2em;
+  font-size: clamp(0.75rem, 1.3cqw, 1.2rem);
+  line-height: 1.4;
+}
 
 .hint {
   margin: 0;
@@ -8,7 +13,6 @@
   border-radius: 1em;
   background: rgb(11 17 38 / 0.88);
   color: var(--mist);
-  font-size: clamp(0.75rem, 1.3cqw, 1.2rem);
   font-weight: 700;
   white-space: nowrap;
 }

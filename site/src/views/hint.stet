@@ -18,8 +18,8 @@ fn outcome_of(night: Game, at: Position) -> Outcome? {
   if word.can_fill() { :grows(word.spelling) } else { :dead_end(word.spelling) }
 }
 
+// It keeps its place when it's empty, so that the picture doesn't jump.
 pub view Hint(game: Game, at: Position) {
-  outcome = outcome_of(game, at) else return
   percent = Stage { width: 100.0 }.middle(at)
 
   // The middle of the label is under the word, unless that would push it off the screen.
@@ -28,12 +28,14 @@ pub view Hint(game: Game, at: Position) {
     style.left="{percent}%"
     style.translate="clamp({1.0 - percent}cqw, -50%, {99.0 - percent}cqw - 100%)"
   >
-    match outcome {
-      :grows(form) => <p class="hint good">"✓ {form}"</p>
-      :dead_end(form) => <p class="hint doubtful">"{form}, a dead end"</p>
-      :misfit => <p class="hint">"Doesn’t fit"</p>
-      :snaps => <p class="hint bad">"Would snap the wire"</p>
-      :snaps_in_gust(strain) => <p class="hint bad">"Would snap the wire ({strain} kg)"</p>
+    if outcome_of(game, at) is some(outcome) {
+      match outcome {
+        :grows(form) => <p class="hint good">"✓ {form}"</p>
+        :dead_end(form) => <p class="hint doubtful">"{form}, a dead end"</p>
+        :misfit => <p class="hint">"Doesn’t fit"</p>
+        :snaps => <p class="hint bad">"Would snap the wire"</p>
+        :snaps_in_gust(strain) => <p class="hint bad">"Would snap the wire ({strain} kg)"</p>
+      }
     }
   </div>
 }
