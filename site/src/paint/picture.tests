@@ -179,3 +179,35 @@ test "a gauge's bar shows its load and its drag to scale" {
   expect (load.width / bar.width).is_near(8.0 / 40.0, 0.005)
   expect (drag.width / bar.width).is_near(2.0 / 40.0, 0.005)
 }
+
+// Where each half of the first span's broken wire crosses one row of the picture.
+fn halves(tab: BrowserTab) -> List<Int?> {
+  [(31, 1), (265, -1)].map(
+    ((pole, inward)) => List.filled_by(40, i => pole + inward * i).first_where(x => {
+      color = tab.color_at(css("canvas"), F64(x), 385)
+      color.b > 200 and color.b > color.r
+    })
+  )
+}
+
+test "the halves of a snapped wire swing, or with less motion hang still" {
+  set_time_limit(3m)
+  (is_calm, is_gust) = (each(true, false), each(true, false))
+  tab = begin("Ice storm")
+  tab.set_reduced_motion(is_calm)
+  for at in (if is_gust { [2, 4, 4, 4][..] + [0; 8] } else { List.filled(9, 0) }) {
+    drop_on(tab, at)
+  }
+
+  expect tab.has_text(
+    css(".caption"),
+    if is_gust { "32 kg of ice and 4 kg" } else { "under 36 kg" },
+  )
+  var places = Set<List<Int?>>()
+  while not tab.is_visible("Play again") {
+    places.add(halves(tab))
+    wait(250ms)
+  }
+
+  expect if is_calm { places.size == 1 and not halves(tab).has(none) } else { places.size > 3 }
+}
