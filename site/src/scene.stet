@@ -127,6 +127,15 @@ pub fn Scene.swing(self, at: Position) -> F64 {
   })
 }
 
+// The angle at which each half of a snapped wire hangs, in radians.
+pub fn Scene.dangle(self) -> F64 {
+  age = @seconds_since_ending
+  0.2 + 0.8 * (-age * 1.6).exp() * (age * 4.0).cos()
+}
+
+// The angle of a word that was knocked off this many seconds ago, and is drifting down.
+pub fn Scene.rocking(self, age: F64) -> F64 { 0.09 * (age * 5.0).sin() }
+
 fn Scene.swing_x(self, on: Stage, at: Position) -> F64 { @swing(at) * on.span_width() * 0.16 }
 
 fn approach(from: F64, to: F64, pull: F64) -> F64 { to + (from - to) * (-pull).exp() }

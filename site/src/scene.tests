@@ -32,3 +32,39 @@ test "a gust swings the spans that it reaches, unless less motion is asked for" 
     expect moved == [swinging, swinging, swinging, false, false]
   }
 }
+
+// Everything that the picture takes from the scene and that can go to and fro.
+fn poses(moving: Scene) -> List<(Text, List<F64>)> {
+  on = Stage { width: 1280.0 }
+  [
+    ("rain, clouds and the piece", [moving.time]),
+    ("poles", List.filled_by(6, pole => moving.pole_top(on, pole).x)),
+    ("wires", positions().map(at => moving.wire_point(on, at, 0.5).y)),
+    ("words", positions().flat_map(at => [moving.word_point(on, at).x, moving.word_tilt(at)])),
+    ("a snapped wire", [moving.dangle()]),
+    ("a falling word", moving.effects.map(effect => moving.rocking(effect.age))),
+  ]
+}
+
+test "with less motion, nothing swings after any move" (
+  ice: Piece,
+  at: Position,
+  gust: Gust?,
+  ending: Ending?,
+) {
+  var subject = showcase(), moving = Scene()
+  moving.advance(subject, 0.016, is_calm: true)
+  subject.line.spans[at].loose.push(ice)
+  subject.ending = ending
+  moving.show(at, :shed(subject.line.spans[3].word, 550))
+  if gust is some(blowing) {
+    moving.show(blowing.at, :gust(Strike { gust: blowing, is_ridden_out: ending is none }))
+  }
+
+  moving.advance(subject, 0.016, is_calm: true)
+  first = poses(moving)
+  for _ in 0..40 {
+    moving.advance(subject, 0.05, is_calm: true)
+    expect poses(moving).filter(pose => not first.has(pose)).map(pose => pose.0) == []
+  }
+}

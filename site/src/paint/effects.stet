@@ -28,7 +28,7 @@ pub fn paint(pen: Pen, on: Stage, scene: Scene, wire: Line) {
         paint_streak(pen, hook, age)
         paint_shards(pen, hook, age, if points > 0 { "#e4fcff" } else { "#8d9ab3" })
       }
-      :shed(word, _) => paint_peeling(pen, on, hook, word, age)
+      :shed(word, _) => paint_peeling(pen, on, scene, hook, word, age)
       :crew(word) => truck.paint(pen, on, hook, word, age)
       :gust(_) => {}
     }
@@ -127,7 +127,7 @@ fn paint_note(pen: Pen, note: Note, x: F64, y: F64) {
 }
 
 // As the word falls, it's peeled back to its root.
-fn paint_peeling(pen: Pen, on: Stage, hook: Point, word: Word, age: F64) {
+fn paint_peeling(pen: Pen, on: Stage, scene: Scene, hook: Point, word: Word, age: F64) {
   stages = word.peelings()
   for peel in 0..stages.size {
     moment = F64(peel) * peel_interval
@@ -140,7 +140,7 @@ fn paint_peeling(pen: Pen, on: Stage, hook: Point, word: Word, age: F64) {
   pen.save()
   pen.global_alpha = 1.0 - phase(age, 1.6, 2)
   pen.translate(point.x, point.y)
-  pen.rotate(0.09 * (age * 5.0).sin())
+  pen.rotate(scene.rocking(age))
   lettering.paint_word(pen, shown, on.span_width())
   pen.restore()
 }

@@ -88,7 +88,7 @@ fn paint_break(pen: Pen, on: Stage, scene: Scene, at: Position, span: Span) {
   hook = scene.word_point(on, at)
   glow(pen, hook.x, hook.y, 420, "190 230 255", 0.9 * (1.0 - phase(age, 0, 0.7)))
   for side, direction in [1.0, -1.0] {
-    half = dangling_half(scene.pole_top(on, at + side), direction, on.span_width(), age)
+    half = dangling_half(scene.pole_top(on, at + side), direction, on.span_width(), scene.dangle())
     paint_wire(pen, half, 0, false, 0)
     glow(pen, half[segments].x, half[segments].y, 40, "255 220 130", 0.7)
     effects.paint_shards(pen, half[segments], min(age, 2.7).floor_mod(0.9), "#ffe08a")
@@ -106,9 +106,8 @@ fn paint_break(pen: Pen, on: Stage, scene: Scene, at: Position, span: Span) {
   pen.restore()
 }
 
-fn dangling_half(top: Point, direction: F64, span_width: F64, age: F64) -> List<Point> {
+fn dangling_half(top: Point, direction: F64, span_width: F64, swing: F64) -> List<Point> {
   length = min(span_width * 0.55, 260.0)
-  swing = 0.2 + 0.8 * (-age * 1.6).exp() * (age * 4.0).cos()
   List.filled_by(segments + 1, i => {
     along = F64(i) / F64(segments)
     top.moved(direction * swing.sin() * length * along.pow(0.6), swing.cos() * length * along)
