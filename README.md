@@ -60,8 +60,9 @@ remembers your best scores and the forms that you've built, but not a night that
 - **The report** gives the gusts ridden out and their points. If one snapped the wire, it gives the
   ice and the wind on the span that broke, which for a neighbor is half the force.
 - **Seeing it.** The wire swings, the loose ice flies and the wind howls, unless it's muted. With
-  reduced motion nothing swings, and the ice fades where it sat. The caption gives the gust's score
-  after what the piece made.
+  reduced motion the ice fades where it sat, and nothing swings, in a gust or at any other time: a
+  wire takes a load without bouncing, and a snapped one hangs still. The caption gives the gust's
+  score after what the piece made.
 
 These must always hold:
 
@@ -200,8 +201,9 @@ letters.
 - That gusts pick each span about equally often, and which span of a tie snaps.
 - The page: its controls, figures, forecast, gauges' warnings, captions' wording, hints, saved
   records and phone layout. Tests play to each of the three endings, and in several tabs at once.
-  Others read the canvas's pixels for the sag, the falling piece, the forecast's mark, the flying ice
-  and the blackout.
+  Others read the canvas's pixels for the sag, the falling piece, the forecast's mark, the flying ice,
+  the snapped wire and the blackout.
+- That nothing swings with reduced motion. Sparks still fly then, and words still fall.
 - The hook on the page: that its piece starts from the top and keeps the aim, its dimming, its
   "No fit", its name for a screen reader, and that a pause or a held key doesn't use it. With a
   touch screen, it's at least 44 pixels each way, and clear of the picture, the caption and the gauges.

@@ -73,7 +73,8 @@ const effect_seconds = 2.2
 pub const hanger_length = 24.0
 
 // `time` drives the rain, the clouds and the wind, and stands still for someone who has asked for
-// less motion, which `is_calm` says. `aim` glides from span to span.
+// less motion, which `is_calm` says. Nothing swings or bounces for them. `aim` glides from span to
+// span.
 pub type Scene {
   pub readonly time: F64 = 0.0,
   pub readonly is_calm: Bool = false,
@@ -92,7 +93,14 @@ pub fn Scene.advance(edit self, subject: Subject, seconds: F64, is_calm: Bool = 
   @seconds_since_ending = if subject.ending is none { 0.0 } else { @seconds_since_ending + seconds }
   @progress = approach(@progress, subject.progress, seconds * 2.0)
   if subject.aim is some(at) { @aim = approach(@aim, F64(at), seconds * 18.0) }
-  for at in positions() { @sags[at].follow(subject.stress(at), seconds) }
+  for at in positions() {
+    if is_calm {
+      @sags[at] = Spring { value: subject.stress(at) }
+    } else {
+      @sags[at].follow(subject.stress(at), seconds)
+    }
+  }
+
   for edit effect in @effects { effect.age += seconds }
   @effects.retain(effect => effect.age < effect_seconds)
 }
@@ -129,12 +137,14 @@ pub fn Scene.swing(self, at: Position) -> F64 {
 
 // The angle at which each half of a snapped wire hangs, in radians.
 pub fn Scene.dangle(self) -> F64 {
-  age = @seconds_since_ending
-  0.2 + 0.8 * (-age * 1.6).exp() * (age * 4.0).cos()
+  (age, at_rest) = (@seconds_since_ending, 0.2)
+  if @is_calm { at_rest } else { at_rest + 0.8 * (-age * 1.6).exp() * (age * 4.0).cos() }
 }
 
 // The angle of a word that was knocked off this many seconds ago, and is drifting down.
-pub fn Scene.rocking(self, age: F64) -> F64 { 0.09 * (age * 5.0).sin() }
+pub fn Scene.rocking(self, age: F64) -> F64 {
+  if @is_calm { 0.0 } else { 0.09 * (age * 5.0).sin() }
+}
 
 fn Scene.swing_x(self, on: Stage, at: Position) -> F64 { @swing(at) * on.span_width() * 0.16 }
 
