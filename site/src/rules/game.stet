@@ -444,8 +444,6 @@ fn Game.rehang(edit self, row: [Position]) {
 
 // The piece on the hook, if no word on the line takes it.
 pub fn Game.stranded(self) -> Piece? {
-  claim result == (if @hooked is some(held) and not @line.takes(held) { @hooked } else { none })
-
   held = try @hooked
   if @line.takes(held) { none } else { held }
 }
@@ -463,12 +461,15 @@ pub fn Hooking.is_allowed(self) -> Bool { self is :hang(_, _) | :throw_away(_, _
 // What `use_hook` would do now.
 pub fn Game.hook_offer(self) -> Hooking {
   spec is_falling = @ending() is none and @falling is not none
+  spec is_stranded = @hooked is some(held) and not @line.takes(held)
   claim result.is_allowed() == (is_falling and not @is_hook_spent)
   claim if result is :hang(piece, freed) {
-    @falling == piece and @hooked == freed and @stranded() is none
+    @falling == piece and @hooked == freed and not is_stranded
   }
 
-  claim if result is :throw_away(piece, thrown) { @falling == piece and @stranded() == thrown }
+  claim if result is :throw_away(piece, thrown) {
+    @falling == piece and @hooked == thrown and is_stranded
+  }
 
   // A refusal gives a true reason.
   claim (result is :nothing_falling) == not is_falling
