@@ -1,5 +1,8 @@
 # Reviews
 
+Each is as it was written. Of their bugs, only the first review's second is still open, and a hooked
+piece that fits no word is now thrown away.
+
 ## 2027-01-09, at b549d4b
 
 Two small bugs, both on phones or tablets. No wrong score, refused listed form, lost record or panic
