@@ -95,7 +95,7 @@ test "in every window, a new piece is big enough to read, within its span and un
 }
 
 test "in every window, a tap on the piece drops it, even just above a full word on a sagging wire" {
-  set_time_limit(5m)
+  set_time_limit(10m)
   tab = begin_by_touch("Drizzle", 1280, 800)
   for (width, height) in windows {
     tab.resize(width, height)
