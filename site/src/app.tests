@@ -1,7 +1,8 @@
 import test_tabs { css, open_blank_tab, open_tab, wait }
-import ./player { PlainRoots, begin, caption, figures, span_x, words }
+import ./decks { plain_roots }
+import ./player { begin, caption, figures, span_x, words }
 
-with test_tabs, Roots = PlainRoots {}
+with test_tabs, Roots = plain_roots()
 
 test "the picture fills the window, whatever its size" {
   tab = open_tab("/")

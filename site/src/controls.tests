@@ -1,8 +1,9 @@
 import test_tabs { BrowserTab, css, wait }
-import ./player { EchoRoots, begin, drop_on, figures, picture, span_x, steer, words }
+import ./decks { echo_roots }
+import ./player { begin, drop_on, figures, picture, span_x, steer, words }
 import ./roots { Roots }
 
-with test_tabs, Roots = EchoRoots {}
+with test_tabs, Roots = echo_roots()
 
 test "a finger can drag the piece itself to another span" {
   tab = begin("Drizzle")

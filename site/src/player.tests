@@ -1,24 +1,5 @@
 // Helpers for the page tests.
 import test_tabs { BoundingBox, BrowserTab, css, open_blank_tab, open_tab, wait }
-import ./roots { Roots }
-import ./rules/families { Family }
-import ./rules/samples { plain_deck, plain_track }
-import ./rules/wind { Track }
-import ./winds { Winds }
-
-// The line starts as HELP, LAW, FAITH, GRACE and TRUTH, and EVENT, THANK and MIND come next.
-pub data PlainRoots {}
-
-pub PlainRoots is Roots {
-  fn deck(self, _seed: Int) -> List<Family> { plain_deck() }
-}
-
-// The first five gusts go along the line from the left.
-pub data PlainWinds {}
-
-pub PlainWinds is Winds {
-  fn track(self, _seed: Int) -> Track { plain_track() }
-}
 
 pub fn begin(weather: Str) -> BrowserTab {
   tab = open_tab("/")
@@ -139,6 +120,11 @@ pub fn drop_on(tab: BrowserTab, at: Int) {
   wait(500ms)
 }
 
+pub fn press_h(tab: BrowserTab) {
+  tab.press("h")
+  wait(500ms)
+}
+
 // The rain is random, so this starts new drizzles until `play` says that one went as it needs.
 pub fn retry_drizzle(tab: BrowserTab, play: fn() -> Bool) {
   for _ in 0..100 {
@@ -181,23 +167,23 @@ pub fn is_town_lit(tab: BrowserTab) -> Bool {
   List.filled_by(30, i => tab.color_at(css("canvas"), F64(60 + i * 4), 600)).any(it => it.r > 120)
 }
 
-// Only RE ever falls on these roots, so a test can work out a whole game. A layer weighs 4 kg.
-pub data EchoRoots {}
-
-pub EchoRoots is Roots {
-  fn deck(self, _seed: Int) -> List<Family> {
-    ["DO", "TRY", "MAKE", "PAINT", "RUN", "SET", "MIX"].map(root => Family {
-      root,
-      forms: ["RE{root}", "RERE{root}", "RERERE{root}"],
-    })
+// This needs `late_roots`. It ends with FUL on the hook, NESS falling, and the last gust one piece
+// away.
+pub fn play_until_ten_to_five() -> BrowserTab {
+  tab = begin("Drizzle")
+  for _ in 0..4 {
+    bare_do = if words(tab).starts_with("DO ") { 0 } else { 3 }
+    drop_on(tab, if picture(tab).starts_with("RE-") { bare_do } else { 2 })
   }
-}
 
-// Only NESS falls, and no piece is wider.
-pub data WideRoots {}
-
-pub WideRoots is Roots {
-  fn deck(self, _seed: Int) -> List<Family> {
-    List.filled(5, Family { root: "KIND", forms: ["KINDNESS"] })
+  for _ in 0..20 {
+    tab.click(knock_button(3))
+    wait(500ms)
+    for _ in 0..3 { drop_on(tab, 3) }
   }
+
+  for at in [3, 0] { tab.click(knock_button(at)) }
+  press_h(tab)
+  drop_on(tab, 3)
+  tab
 }

@@ -1,12 +1,9 @@
 import test_tabs { css, wait }
-import ./player {
-  EchoRoots, PlainWinds, begin, caption, drop_on, figures, knock_button, span_x, words,
-}
-import ./rules/families { Family }
-import ./rules/samples { deck_of }
+import ./decks { FixedRoots, PlainWinds, echo_roots, roots_of }
+import ./player { begin, caption, drop_on, figures, knock_button, span_x, words }
 import ./winds { Winds }
 
-with test_tabs, Roots = EchoRoots {}, Winds = PlainWinds {}
+with test_tabs, Roots = echo_roots(), Winds = PlainWinds {}
 
 test "a row of full words pays what its button promised" {
   tab = begin("Drizzle")
@@ -147,16 +144,12 @@ test "a click above a full word drops the piece on it, as loose ice" {
 }
 
 // Just one piece fits at a time: RE, then ING, and FUL once HELP has been hung.
-data SparseRoots {}
-
-SparseRoots is Roots {
-  fn deck(self, _seed: Int) -> List<Family> {
-    deck_of("do redo redoing\n\nice\n\nsleet\n\nhail\n\nfrost\n\nhelp helpful")
-  }
+fn sparse_roots() -> FixedRoots {
+  roots_of(["do redo redoing", "ice", "sleet", "hail", "frost", "help helpful"])
 }
 
 test "if the crew takes the only word that a piece fits, another starts from the top"
-    with Roots = SparseRoots {} {
+    with Roots = sparse_roots() {
   tab = begin("Ice storm")
   drop_on(tab, 0)
   wait(5s)

@@ -1,12 +1,12 @@
 import test_tabs { BoundingBox, BrowserTab, css, wait }
+import ../decks { echo_roots, wide_roots }
 import ../player {
-  EchoRoots, WideRoots, begin_by_touch, figures, is_inside, middle_x, picture, span_box, tap_at,
-  windows, words,
+  begin_by_touch, figures, is_inside, middle_x, picture, span_box, tap_at, windows, words,
 }
 import ../roots { Roots }
 import ../tiles { Tile }
 
-with test_tabs, Roots = EchoRoots {}
+with test_tabs, Roots = echo_roots()
 
 // Finds the falling piece by its pixels, as the highest tile over the middle of the span. Its width
 // is measured along its top edge, which may be tilted, and its height follows from that.
@@ -76,7 +76,7 @@ test "on a phone on its side, a drag from a new piece steers it, and the toolbar
 }
 
 test "in every window, a new piece is big enough to read, within its span and under nothing"
-    with Roots = WideRoots {} {
+    with Roots = wide_roots() {
   set_time_limit(3m)
   age = each(0ms, 500ms)
   tab = begin_by_touch("Drizzle", 1280, 800)

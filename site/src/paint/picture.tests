@@ -1,11 +1,10 @@
 import test_tabs { BrowserTab, TestColor, css, wait }
-import ../player { EchoRoots, PlainWinds, begin, drop_on, is_town_lit, span_x, steer }
+import ../decks { FixedRoots, PlainWinds, echo_roots, roots_of }
+import ../player { begin, drop_on, is_town_lit, span_x, steer }
 import ../roots { Roots }
-import ../rules/families { Family }
-import ../rules/samples { deck_of }
 import ../winds { Winds }
 
-with test_tabs, Roots = EchoRoots {}, Winds = PlainWinds {}
+with test_tabs, Roots = echo_roots(), Winds = PlainWinds {}
 
 // The first row, going down the picture at `x`, whose color passes the test.
 fn find_y(tab: BrowserTab, x: F64, from: Int, to: Int, is_wanted: fn(TestColor) -> Bool) -> Int? {
@@ -96,19 +95,19 @@ test "on a phone, No fit is drawn above a stack of loose ice" {
 }
 
 // UNPREDICTABLY grows on the third span, and HELP is hung there next.
-data PredictRoots {}
-
-PredictRoots is Roots {
-  fn deck(self, _seed: Int) -> List<Family> {
-    deck_of(
-      "ice\n\nsleet\n\npredict predictable unpredictable unpredictably\n\nhail\n\nfrost\n\n"
-        + "help helpful"
-    )
-  }
+fn predict_roots() -> FixedRoots {
+  roots_of([
+    "ice",
+    "sleet",
+    "predict predictable unpredictable unpredictably",
+    "hail",
+    "frost",
+    "help helpful",
+  ])
 }
 
 test "a knock's points and the next landing's are drawn one above the other"
-    with Roots = PredictRoots {} {
+    with Roots = predict_roots() {
   set_time_limit(2m)
   tab = begin("Drizzle")
   for _ in 0..3 { drop_on(tab, 2) }

@@ -1,14 +1,13 @@
 import test_tabs { BrowserTab, css, wait }
+import ../decks { FixedRoots, PlainWinds, echo_roots, late_roots, rich_roots, roots_of }
 import ../player {
-  EchoRoots, PlainWinds, begin, begin_by_touch, build_line, caption, drop_on, figures, knock_button,
-  layout_faults, layout_faults_in_every_window, score, steer, steer_by_keys, tap_at, words,
+  begin, begin_by_touch, build_line, caption, drop_on, figures, knock_button, layout_faults,
+  layout_faults_in_every_window, play_until_ten_to_five, score, steer, steer_by_keys, tap_at, words,
 }
 import ../roots { Roots }
-import ../rules/families { Family }
-import ../rules/samples { deck_of }
 import ../winds { Winds }
 
-with test_tabs, Roots = EchoRoots {}, Winds = PlainWinds {}
+with test_tabs, Roots = echo_roots(), Winds = PlainWinds {}
 
 fn in_gust(tab: BrowserTab) -> List<Text> { tab.texts(css(".gust")) }
 
@@ -37,40 +36,7 @@ test "a gauge's red warning counts the wind only when it's one piece away" {
   expect marked(tab, ".at-risk").is_empty()
 }
 
-// FAITH and the fourth span's first root take two pieces each, and stop. Sixty REs then pass
-// through that span, and GRACE is hung there in time for the night's 65th piece.
-data LateRoots {}
-
-LateRoots is Roots {
-  fn deck(self, _seed: Int) -> List<Family> {
-    deck_of(
-      "help\n\nlaw\n\nfaith faithful unfaithful\n\ndo redo reredo\n\ntruth\n\n"
-        + "do redo reredo rereredo\n\n".repeat(20)
-        + "grace graceful gracefulness ungracefulness"
-    )
-  }
-}
-
-fn play_until_ten_to_five() -> BrowserTab {
-  tab = begin("Drizzle")
-  for _ in 0..4 {
-    drop_on(tab, if player.picture(tab).starts_with("RE-") { 3 } else { 2 })
-  }
-
-  steer(tab, 3)
-  for _ in 0..20 {
-    tab.press("up")
-    wait(500ms)
-    for _ in 0..3 { drop_on(tab, 3) }
-  }
-
-  tab.press("up")
-  wait(500ms)
-  drop_on(tab, 3)
-  tab
-}
-
-test "the gauges and the hint show the way through the last gust" with Roots = LateRoots {} {
+test "the gauges and the hint show the way through the last gust" with Roots = late_roots() {
   set_time_limit(3m)
   tab = play_until_ten_to_five()
   expect words(tab) == "HELP LAW UNFAITHFUL GRACEFUL TRUTH" and figures(tab)[1] == "4:50 am"
@@ -89,20 +55,20 @@ test "the gauges and the hint show the way through the last gust" with Roots = L
   expect in_gust(tab) == ["", "", "", "", ""] and tab.is_visible("The wind has dropped.")
 }
 
-data ZoomRoots {}
-
-ZoomRoots is Roots {
-  fn deck(self, _seed: Int) -> List<Family> {
-    deck_of(
-      "honor dishonor dishonorable\n\nattract attractive\n\njoy\n\n"
-        + "will willing unwilling unwillingly\n\ndeny deniable undeniable\n\nlaw lawful"
-    )
-  }
+fn zoom_roots() -> FixedRoots {
+  roots_of([
+    "honor dishonor dishonorable",
+    "attract attractive",
+    "joy",
+    "will willing unwilling unwillingly",
+    "deny deniable undeniable",
+    "law lawful",
+  ])
 }
 
 // test/large_font.py tries a 24 px font, which a tab here can't be given.
 test "on a zoomed phone, a tap at either end of Knock off does just that"
-    with Roots = ZoomRoots {} {
+    with Roots = zoom_roots() {
   set_time_limit(2m)
   is_right_end = each(true, false)
   tab = begin_by_touch("Drizzle", 260, 443)
@@ -116,18 +82,7 @@ test "on a zoomed phone, a tap at either end of Knock off does just that"
   expect figures(tab) == ["680", "7:20 pm", "3"] and words(tab).ends_with(" LAW UNDENIABLE")
 }
 
-// Only RE falls. The first two roots are dead ends, and each of the others scores 2,000.
-data RichRoots {}
-
-RichRoots is Roots {
-  fn deck(self, _seed: Int) -> List<Family> {
-    root = "O".repeat(34)
-    rich = Family { root, forms: ["RE{root}", "RERE{root}", "RERERE{root}"] }
-    deck_of("try retry\n\nice") + List.filled(30, rich)
-  }
-}
-
-test "every window has room for the widest figures, labels and warnings" with Roots = RichRoots {} {
+test "every window has room for the widest figures, labels and warnings" with Roots = rich_roots() {
   set_time_limit(5m)
   tab = begin_by_touch("Drizzle", 320, 568)
   wait(1s)

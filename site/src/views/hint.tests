@@ -1,28 +1,24 @@
 import test_tabs { BrowserTab, css, wait }
+import ../decks { FixedRoots, PlainWinds, echo_roots, roots_of }
 import ../player {
-  EchoRoots, PlainWinds, begin, begin_by_touch, build_line, drop_on, knock_button, middle_x,
-  picture, span_box, steer, steer_by_keys, windows, words,
+  begin, begin_by_touch, build_line, drop_on, knock_button, middle_x, picture, span_box, steer,
+  steer_by_keys, windows, words,
 }
 import ../roots { Roots }
-import ../rules/families { Family }
 import ../rules/line { Line, Span }
 import ../rules/pieces { Piece }
-import ../rules/samples { built, deck_of }
+import ../rules/samples { built }
 import ../rules/wind { Gust, Strike }
 import ../scene { Scene, Subject }
 import ../tiles
 import ../winds { Winds }
 
 // Only RE falls at first. It leads somewhere on DO, nowhere on TRY, and doesn't fit the rest.
-data MixedRoots {}
-
-MixedRoots is Roots {
-  fn deck(self, _seed: Int) -> List<Family> {
-    deck_of("do redo reredo rereredo\n\ntry retry\n\nice\n\nsleet\n\nhail")
-  }
+fn mixed_roots() -> FixedRoots {
+  roots_of(["do redo reredo rereredo", "try retry", "ice", "sleet", "hail"])
 }
 
-test "a drizzle says what the piece would make" with test_tabs, Roots = MixedRoots {} {
+test "a drizzle says what the piece would make" with test_tabs, Roots = mixed_roots() {
   tab = begin("Drizzle")
   for at, expected in ["✓ REDO", "RETRY, a dead end", "Doesn’t fit"] {
     steer(tab, at)
@@ -34,7 +30,7 @@ test "a drizzle says what the piece would make" with test_tabs, Roots = MixedRoo
   expect tab.has_text(knock_button(1), "dead end") and not tab.has_text(knock_button(0), "dead end")
 }
 
-test "a drizzle warns of a snap, even on a neighbor" with test_tabs, Roots = EchoRoots {} {
+test "a drizzle warns of a snap, even on a neighbor" with test_tabs, Roots = echo_roots() {
   tab = begin("Drizzle")
   for _ in 0..10 { drop_on(tab, 0) }
   for at, expected in ["Would snap the wire", "Would snap the wire", "✓ REMAKE"] {
@@ -44,7 +40,7 @@ test "a drizzle warns of a snap, even on a neighbor" with test_tabs, Roots = Ech
 }
 
 test "the hint counts the wind only when it's one piece away"
-    with test_tabs, Roots = EchoRoots {}, Winds = PlainWinds {} {
+    with test_tabs, Roots = echo_roots(), Winds = PlainWinds {} {
   tab = begin("Drizzle")
   for at in [0; 9][..] + [4] { drop_on(tab, at) }
   steer(tab, 0)
@@ -56,7 +52,7 @@ test "the hint counts the wind only when it's one piece away"
   }
 }
 
-test "the other weathers give no hints" with test_tabs, Roots = EchoRoots {} {
+test "the other weathers give no hints" with test_tabs, Roots = echo_roots() {
   expect begin(each("Freezing rain", "Ice storm")).count(css(".hint")) == 0
 }
 
@@ -81,20 +77,18 @@ fn expect_clear_hints(tab: BrowserTab) {
   }
 }
 
-data HeavyRoots {}
-
-HeavyRoots is Roots {
-  fn deck(self, _seed: Int) -> List<Family> {
-    deck_of(
-      "honor dishonor dishonorable dishonorableness\n\n"
-        + "attract attractive unattractive unattractiveness\n\njoy enjoy enjoyable unenjoyable\n\n"
-        + "will willing unwilling unwillingly\n\ndeny deniable undeniable undeniability"
-    )
-  }
+fn heavy_roots() -> FixedRoots {
+  roots_of([
+    "honor dishonor dishonorable dishonorableness",
+    "attract attractive unattractive unattractiveness",
+    "joy enjoy enjoyable unenjoyable",
+    "will willing unwilling unwillingly",
+    "deny deniable undeniable undeniability",
+  ])
 }
 
 test "the hint hides no letter of a heavy line"
-    with test_tabs, Roots = HeavyRoots {}, Winds = PlainWinds {} {
+    with test_tabs, Roots = heavy_roots(), Winds = PlainWinds {} {
   set_time_limit(5m)
   tab = begin_by_touch("Drizzle", 320, 568)
   wait(1s)
@@ -112,7 +106,7 @@ test "the hint hides no letter of a heavy line"
 }
 
 test "the hint hides no letter of a full word under the whole 40 kg"
-    with test_tabs, Roots = EchoRoots {} {
+    with test_tabs, Roots = echo_roots() {
   set_time_limit(3m)
   tab = begin("Drizzle")
   for _ in 0..10 { drop_on(tab, 1) }
@@ -164,7 +158,7 @@ fn lowest_letter(on: Stage, scenes: [Scene]) -> F64 {
 }
 
 test "in every window, no letter can sag, bounce or swing down to the hint or the forecast"
-    with test_tabs, Roots = EchoRoots {} {
+    with test_tabs, Roots = echo_roots() {
   set_time_limit(3m)
   (tab, scenes) = (begin_by_touch("Drizzle", 1280, 800), heaviest_scenes())
   wait(1s)

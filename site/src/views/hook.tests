@@ -1,14 +1,13 @@
 import test_tabs { BrowserTab, css, open_blank_tab, wait }
+import ../decks { FixedRoots, PlainWinds, echo_roots, late_roots, plain_roots, roots_of }
 import ../player {
-  EchoRoots, PlainRoots, PlainWinds, begin, caption, drop_on, figures, knock_button, picture,
+  begin, caption, drop_on, figures, knock_button, picture, play_until_ten_to_five, press_h,
   retry_drizzle, score, span_x, steer, words,
 }
 import ../roots { Roots }
-import ../rules/families { Family }
-import ../rules/samples { deck_of }
 import ../winds { Winds }
 
-with test_tabs, Roots = EchoRoots {}, Winds = PlainWinds {}
+with test_tabs, Roots = echo_roots(), Winds = PlainWinds {}
 
 fn name(tab: BrowserTab) -> Text { tab.name_of(css(".hook")) }
 
@@ -16,13 +15,8 @@ fn is_dimmed(tab: BrowserTab) -> Bool { tab.attribute(css(".hook"), "aria-disabl
 
 fn loads(tab: BrowserTab) -> List<Text> { tab.texts(css(".parts")).map(it => it.cut('+').0.trim()) }
 
-fn press_h(tab: BrowserTab) {
-  tab.press("h")
-  wait(500ms)
-}
-
 test "H or a click hangs the falling piece on the empty hook, in every weather"
-    with Roots = PlainRoots {} {
+    with Roots = plain_roots() {
   (weather, visits, how) =
     each(("Drizzle", "3", "h"), ("Freezing rain", "3", "click"), ("Ice storm", "2", "shift+h"))
   tab = begin(weather)
@@ -36,15 +30,15 @@ test "H or a click hangs the falling piece on the empty hook, in every weather"
 }
 
 // Only HELP can be filled, so the rain brings FUL, UN and NESS in turn. The crew hangs MIND.
-data HelpRoots {}
-
-HelpRoots is Roots {
-  fn deck(self, _seed: Int) -> List<Family> {
-    deck_of(
-      "help helpful unhelpful unhelpfulness\n\nlaw lawful unlawful\n\n"
-        + "faith\n\ngrace\n\ntruth\n\nmind"
-    )
-  }
+fn help_roots() -> FixedRoots {
+  roots_of([
+    "help helpful unhelpful unhelpfulness",
+    "law lawful unlawful",
+    "faith",
+    "grace",
+    "truth",
+    "mind",
+  ])
 }
 
 // FUL is on the hook, and UN is falling toward HELPFUL.
@@ -55,7 +49,7 @@ fn play_until_ten_past_six() -> BrowserTab {
   tab
 }
 
-test "the hook swaps its piece for the falling one" with Roots = HelpRoots {} {
+test "the hook swaps its piece for the falling one" with Roots = help_roots() {
   tab = play_until_ten_past_six()
   expect picture(tab) == "UN- is falling toward HELPFUL" and not is_dimmed(tab)
   press_h(tab)
@@ -71,7 +65,7 @@ test "the hook swaps its piece for the falling one" with Roots = HelpRoots {} {
   expect loads(tab) == ["load 10", "load 6", "load 0", "load 0", "load 0"]
 }
 
-test "a landing frees the hook, and the crew doesn't" with Roots = HelpRoots {} {
+test "a landing frees the hook, and the crew doesn't" with Roots = help_roots() {
   is_click = each(false, true)
   tab = play_until_ten_past_six()
   press_h(tab)
@@ -87,15 +81,14 @@ test "a landing frees the hook, and the crew doesn't" with Roots = HelpRoots {} 
 }
 
 // HELP and LAW can be filled, and each goes FUL, UN, NESS.
-data HelpAndLawRoots {}
-
-HelpAndLawRoots is Roots {
-  fn deck(self, _seed: Int) -> List<Family> {
-    deck_of(
-      "help helpful unhelpful unhelpfulness\n\nlaw lawful unlawful unlawfulness\n\n"
-        + "faith\n\ngrace\n\ntruth"
-    )
-  }
+fn help_and_law_roots() -> FixedRoots {
+  roots_of([
+    "help helpful unhelpful unhelpfulness",
+    "law lawful unlawful unlawfulness",
+    "faith",
+    "grace",
+    "truth",
+  ])
 }
 
 // One NESS is on the hook, another has filled the only word that took it, and FUL is falling.
@@ -113,7 +106,7 @@ fn play_until_half_past_six() -> BrowserTab {
   tab
 }
 
-test "using the hook throws away a piece that fits no word" with Roots = HelpAndLawRoots {} {
+test "using the hook throws away a piece that fits no word" with Roots = help_and_law_roots() {
   set_time_limit(2m)
   tab = play_until_half_past_six()
   expect not is_dimmed(tab)
@@ -137,7 +130,7 @@ test "using the hook throws away a piece that fits no word" with Roots = HelpAnd
 }
 
 test "a piece that fits no word stays on the hook, and falls once it fits again"
-    with Roots = HelpAndLawRoots {} {
+    with Roots = help_and_law_roots() {
   set_time_limit(2m)
   tab = play_until_half_past_six()
   drop_on(tab, 1)
@@ -248,41 +241,7 @@ test "How to play explains the hook, and lists its key" {
   expect tab.has_text(css("dialog dl"), "Use the hook")
 }
 
-// The first four pieces go to FAITH and the two DOs, and stop. Sixty REs then pass through the
-// fourth span, and GRACE and HELP are hung in time for the night's 65th piece.
-data LateRoots {}
-
-LateRoots is Roots {
-  fn deck(self, _seed: Int) -> List<Family> {
-    deck_of(
-      "do redo\n\nlaw\n\nfaith faithful unfaithful\n\ndo redo\n\ntruth\n\n"
-        + "do redo reredo rereredo\n\n".repeat(20)
-        + "grace graceful gracefulness ungracefulness\n\nhelp helpful"
-    )
-  }
-}
-
-// FUL is on the hook, NESS is falling, and the last gust is one piece away.
-fn play_until_ten_to_five() -> BrowserTab {
-  tab = begin("Drizzle")
-  for _ in 0..4 {
-    bare_do = if words(tab).starts_with("DO ") { 0 } else { 3 }
-    drop_on(tab, if picture(tab).starts_with("RE-") { bare_do } else { 2 })
-  }
-
-  for _ in 0..20 {
-    tab.click(knock_button(3))
-    wait(500ms)
-    for _ in 0..3 { drop_on(tab, 3) }
-  }
-
-  for at in [3, 0] { tab.click(knock_button(at)) }
-  press_h(tab)
-  drop_on(tab, 3)
-  tab
-}
-
-test "the hook trades a heavy piece for a light one just before a gust" with Roots = LateRoots {} {
+test "the hook trades a heavy piece for a light one just before a gust" with Roots = late_roots() {
   set_time_limit(3m)
   tab = play_until_ten_to_five()
   expect words(tab) == "HELP LAW UNFAITHFUL GRACEFUL TRUTH" and figures(tab)[1] == "4:50 am"
@@ -298,14 +257,10 @@ test "the hook trades a heavy piece for a light one just before a gust" with Roo
 }
 
 // Only UN ever falls on these roots.
-data UndoRoots {}
-
-UndoRoots is Roots {
-  fn deck(self, _seed: Int) -> List<Family> { deck_of("do undo unundo ununundo\n\n".repeat(5)) }
-}
+fn undo_roots() -> FixedRoots { roots_of(List.filled(5, "do undo unundo ununundo")) }
 
 test "a piece that's left on the hook never falls or scores, and is gone the next night"
-    with Roots = UndoRoots {} {
+    with Roots = undo_roots() {
   set_time_limit(3m)
   tab = begin("Drizzle")
   press_h(tab)

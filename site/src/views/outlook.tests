@@ -1,9 +1,10 @@
 import test_tabs { BrowserTab, css }
-import ../player { EchoRoots, PlainWinds, begin, drop_on, knock_button, words }
+import ../decks { PlainWinds, echo_roots }
+import ../player { begin, drop_on, knock_button, words }
 import ../roots { Roots }
 import ../winds { Winds }
 
-with test_tabs, Roots = EchoRoots {}, Winds = PlainWinds {}
+with test_tabs, Roots = echo_roots(), Winds = PlainWinds {}
 
 fn outlook(tab: BrowserTab) -> List<Text> { tab.texts(css(".outlook")) }
 

@@ -1,13 +1,10 @@
 import test_tabs { BrowserTab, css, wait }
-import ../player {
-  EchoRoots, PlainWinds, begin, caption, drop_on, figures, is_town_lit, knock_button, words,
-}
+import ../decks { FixedRoots, PlainWinds, echo_roots, roots_of }
+import ../player { begin, caption, drop_on, figures, is_town_lit, knock_button, words }
 import ../roots { Roots }
-import ../rules/families { Family }
-import ../rules/samples { deck_of }
 import ../winds { Winds }
 
-with test_tabs, Roots = EchoRoots {}, Winds = PlainWinds {}
+with test_tabs, Roots = echo_roots(), Winds = PlainWinds {}
 
 // In an ice storm, the eighth RE reaches the limit and the ninth passes it.
 fn overload(tab: BrowserTab, at: Int) {
@@ -40,15 +37,11 @@ test "the report tells a snap in a gust from one just before it" {
 }
 
 // FUL, UN and NESS fall for HELP, and after that only RE.
-data LoneRoot {}
-
-LoneRoot is Roots {
-  fn deck(self, _seed: Int) -> List<Family> {
-    deck_of("help helpful unhelpful unhelpfulness\n\nice\n\nsleet\n\nhail\n\ndo redo")
-  }
+fn lone_roots() -> FixedRoots {
+  roots_of(["help helpful unhelpful unhelpfulness", "ice", "sleet", "hail", "do redo"])
 }
 
-test "a full word that was left hanging gets advice to knock it off" with Roots = LoneRoot {} {
+test "a full word that was left hanging gets advice to knock it off" with Roots = lone_roots() {
   tab = begin("Ice storm")
   for at in [0, 0, 0] { drop_on(tab, at) }
   expect words(tab) == "UNHELPFULNESS ICE SLEET HAIL DO"
@@ -61,15 +54,11 @@ test "a full word that was left hanging gets advice to knock it off" with Roots 
 }
 
 // Only the first span's roots take a piece, and each takes just one.
-data BarrenRoots {}
-
-BarrenRoots is Roots {
-  fn deck(self, _seed: Int) -> List<Family> {
-    deck_of("do redo\n\nice\n\nsleet\n\nhail\n\nfrost\n\ntry retry\n\nmake remake")
-  }
+fn barren_roots() -> FixedRoots {
+  roots_of(["do redo", "ice", "sleet", "hail", "frost", "try retry", "make remake"])
 }
 
-test "the line freezes when nothing fits and the crew is used up" with Roots = BarrenRoots {} {
+test "the line freezes when nothing fits and the crew is used up" with Roots = barren_roots() {
   tab = begin("Ice storm")
   for _ in 0..2 {
     drop_on(tab, 0)

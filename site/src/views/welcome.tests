@@ -1,12 +1,12 @@
 // Most of these tests use the built-in families, as a player would.
 import test_tabs { BoundingBox, BrowserTab, css, open_blank_tab, open_tab, wait }
+import ../decks { PlainWinds, echo_roots, rich_roots, wide_roots }
 import ../player {
-  EchoRoots, PlainWinds, WideRoots, begin, drop_on, figures, is_inside,
-  layout_faults_in_every_window, steer, windows, words,
+  begin, drop_on, figures, is_inside, layout_faults_in_every_window, steer, windows, words,
 }
 import ../roots { Roots }
-import ../rules/families { Family }
 import ../winds { Winds }
+import ../rules/families
 
 with test_tabs
 
@@ -47,16 +47,6 @@ test "the knock buttons fit a small phone on its side" {
   expect tab.bounding_boxes(css(".gauge button")).all(box => box.y + box.height <= 320.0)
 }
 
-// Only RE falls on these roots, and each full word scores 2,000.
-data RichRoots {}
-
-RichRoots is Roots {
-  fn deck(self, _seed: Int) -> List<Family> {
-    root = "O".repeat(34)
-    List.filled(5, Family { root, forms: ["RE{root}", "RERE{root}", "RERERE{root}"] })
-  }
-}
-
 // The windows in which a button or a figure is off the screen, or a label spills out of its button.
 fn cramped_windows(tab: BrowserTab) -> List<(Int, Int)> {
   windows.filter(((width, height)) => {
@@ -70,7 +60,7 @@ fn cramped_windows(tab: BrowserTab) -> List<(Int, Int)> {
 }
 
 test "every button and figure fits every window, with a high score"
-    with Roots = RichRoots {}, Winds = PlainWinds {} {
+    with Roots = rich_roots(), Winds = PlainWinds {} {
   set_time_limit(3m)
   tab = begin("Drizzle")
   for piece in 1..=27 {
@@ -102,7 +92,7 @@ fn muddled_windows(tab: BrowserTab) -> List<(Int, Int)> {
 }
 
 test "a gust's warnings and its caption fit every window"
-    with Roots = EchoRoots {}, Winds = PlainWinds {} {
+    with Roots = echo_roots(), Winds = PlainWinds {} {
   set_time_limit(3m)
   tab = begin("Drizzle")
   for at in [0; 9][..] + [1, 4] { drop_on(tab, at) }
@@ -125,7 +115,7 @@ fn are_apart(one: BoundingBox, other: BoundingBox) -> Bool {
 }
 
 test "in every window the hook is big enough to tap, shows its piece and covers nothing"
-    with Roots = WideRoots {} {
+    with Roots = wide_roots() {
   set_time_limit(2m)
   tab = open_blank_tab()
   tab.add_touch_screen()

@@ -1,8 +1,9 @@
 import test_tabs { css, open_tab, wait }
-import ../player { PlainRoots, begin, drop_on }
+import ../decks { plain_roots }
+import ../player { begin, drop_on }
 import ../roots { Roots }
 
-test "the book lists a family, and remembers what was built" with test_tabs, Roots = PlainRoots {} {
+test "the book lists a family, and remembers what was built" with test_tabs, Roots = plain_roots() {
   tab = begin("Drizzle")
   drop_on(tab, 2)
   tab.reload()
