@@ -1,6 +1,7 @@
 import test_tabs { css, open_blank_tab, open_tab, wait }
 import ./decks { plain_roots }
-import ./player { begin, caption, figures, span_x, words }
+import ./player { begin, caption, figures, words }
+import ./window { span_x }
 
 with test_tabs, Roots = plain_roots()
 

@@ -1,7 +1,8 @@
 import test_tabs { BrowserTab, css, wait }
 import ./decks { echo_roots }
-import ./player { begin, drop_on, figures, picture, span_x, steer, words }
+import ./player { begin, drop_on, figures, picture, steer, words }
 import ./roots { Roots }
+import ./window { span_x }
 
 with test_tabs, Roots = echo_roots()
 

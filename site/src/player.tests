@@ -1,5 +1,6 @@
-// Helpers for the page tests.
-import test_tabs { BoundingBox, BrowserTab, css, open_blank_tab, open_tab, wait }
+// What a player does to the page and reads off it, for the page tests.
+import test_tabs { BrowserTab, css, open_blank_tab, open_tab, wait }
+import ./window { span_x }
 
 pub fn begin(weather: Str) -> BrowserTab {
   tab = open_tab("/")
@@ -7,21 +8,6 @@ pub fn begin(weather: Str) -> BrowserTab {
   tab.click("Play {weather}")
   wait(1s)
   tab
-}
-
-// These run from the smallest windows that the game is made for to very tall and very wide ones.
-pub const windows: List<(Int, Int)> = [
-  (260, 443), (260, 700), (290, 490), (312, 531), (479, 443), (480, 443),
-  (320, 568), (320, 900), (360, 640), (375, 553), (390, 700), (768, 1024),
-  (568, 280), (568, 320), (600, 280), (640, 300), (740, 360), (844, 340), (844, 390), (1024, 480),
-  (1280, 800), (2000, 500),
-]
-
-pub fn is_inside(inner: BoundingBox, outer: BoundingBox) -> Bool {
-  outer.x <= inner.x
-    and outer.y <= inner.y
-    and inner.x + inner.width <= outer.x + outer.width
-    and inner.y + inner.height <= outer.y + outer.height
 }
 
 pub fn begin_by_touch(weather: Str, width: Int, height: Int) -> BrowserTab {
@@ -40,60 +26,6 @@ pub fn tap_at(tab: BrowserTab, x: F64, y: F64) {
   tab.finger_up()
 }
 
-// The part of the window that a span's share of the picture takes up.
-pub fn span_box(tab: BrowserTab, at: Int) -> BoundingBox {
-  canvas = tab.bounding_box(css("canvas"))
-  width = canvas.width * 0.96 / 5.0
-  BoundingBox { ..canvas, x: canvas.x + canvas.width * 0.02 + width * F64(at), width }
-}
-
-// Lists whatever can't be read or tapped as it should: what's off the screen, over something else,
-// out of its button, too small, or not under its own span.
-pub fn layout_faults(tab: BrowserTab) -> List<Text> {
-  var faults = List<Text>()
-  parts = css("dt, dd, button, h1, hgroup p, .outlook, .hint, .caption, .layers, .strain, .in-gust")
-  (window, boxes) =
-    (tab.bounding_box(css("main")), tab.bounding_boxes(parts).map(box => trimmed(box)))
-  for i, box in boxes {
-    if not is_inside(box, window) { faults.push("part {i} is off the screen") }
-    if boxes[..i].any(other => other.overlaps(box)) { faults.push("part {i} is over another") }
-    if box.height < 9.0 { faults.push("part {i} is too small") }
-  }
-
-  buttons = tab.bounding_boxes(css("button"))
-  for i, label in tab.bounding_boxes(css("button > *")) {
-    if not buttons.any(it => is_inside(trimmed(label), it)) { faults.push("label {i} spills out") }
-  }
-
-  if tab.overflows_horizontally(css("html, dt, dd, button, .outlook, .hint, .caption, .reading")) {
-    faults.push("some text spills out")
-  }
-
-  for at in 0..tab.count(css(".gauge")) {
-    column = BoundingBox { ..span_box(tab, at), y: 0, height: window.height }
-    gauge = css(".gauge:nth-child({at + 1}) :is(.layers, .strain, .in-gust, .bar, button)")
-    if not tab.bounding_boxes(gauge).all(box => is_inside(trimmed(box), column)) {
-      faults.push("gauge {at + 1} isn't under its span")
-    }
-  }
-
-  faults
-}
-
-// Boxes that only touch can share a fraction of a pixel.
-fn trimmed(box: BoundingBox) -> BoundingBox {
-  BoundingBox { x: box.x + 0.25, y: box.y + 0.25, width: box.width - 0.5, height: box.height - 0.5 }
-}
-
-pub fn layout_faults_in_every_window(tab: BrowserTab) -> List<Text> {
-  windows.flat_map(((width, height)) => {
-    tab.resize(width, height)
-    layout_faults(tab).map(fault => "{width} x {height}: {fault}")
-  })
-}
-
-pub fn middle_x(box: BoundingBox) -> F64 { box.x + box.width / 2.0 }
-
 pub fn words(tab: BrowserTab) -> Text { tab.texts(css(".gauge .word")).join(" ") }
 
 // The score, the clock and the crew visits.
@@ -104,9 +36,6 @@ pub fn score(tab: BrowserTab) -> Int {
 }
 
 pub fn picture(tab: BrowserTab) -> Text { tab.name_of(css("canvas")) }
-
-// In the usual window, this is the middle of a span.
-pub fn span_x(at: Int) -> F64 { 148.5 + 245.8 * F64(at) }
 
 pub fn caption(tab: BrowserTab) -> Text { tab.texts(css(".caption")).join("") }
 

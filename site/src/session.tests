@@ -1,6 +1,7 @@
 import test_tabs { css, wait }
 import ./decks { FixedRoots, PlainWinds, echo_roots, roots_of }
-import ./player { begin, caption, drop_on, figures, knock_button, span_x, words }
+import ./player { begin, caption, drop_on, figures, knock_button, words }
+import ./window { span_x }
 import ./winds { Winds }
 
 with test_tabs, Roots = echo_roots(), Winds = PlainWinds {}

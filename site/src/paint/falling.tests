@@ -1,10 +1,9 @@
 import test_tabs { BoundingBox, BrowserTab, css, wait }
 import ../decks { echo_roots, wide_roots }
-import ../player {
-  begin_by_touch, figures, is_inside, middle_x, picture, span_box, tap_at, windows, words,
-}
+import ../player { begin_by_touch, figures, picture, tap_at, words }
 import ../roots { Roots }
 import ../tiles { Tile }
+import ../window { is_inside, middle_x, span_box, windows }
 
 with test_tabs, Roots = echo_roots()
 

@@ -1,7 +1,8 @@
 import test_tabs { BrowserTab, TestColor, css, wait }
 import ../decks { FixedRoots, PlainWinds, echo_roots, roots_of }
-import ../player { begin, drop_on, is_town_lit, span_x, steer }
+import ../player { begin, drop_on, is_town_lit, steer }
 import ../roots { Roots }
+import ../window { span_x }
 import ../winds { Winds }
 
 with test_tabs, Roots = echo_roots(), Winds = PlainWinds {}

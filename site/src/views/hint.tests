@@ -1,9 +1,6 @@
 import test_tabs { BrowserTab, css, wait }
 import ../decks { FixedRoots, PlainWinds, echo_roots, roots_of }
-import ../player {
-  begin, begin_by_touch, build_line, drop_on, knock_button, middle_x, picture, span_box, steer,
-  steer_by_keys, windows, words,
-}
+import ../player { begin, begin_by_touch, build_line, drop_on, knock_button, picture, steer, steer_by_keys, words }
 import ../roots { Roots }
 import ../rules/line { Line, Span }
 import ../rules/pieces { Piece }
@@ -11,6 +8,7 @@ import ../rules/samples { built }
 import ../rules/wind { Gust, Strike }
 import ../scene { Scene, Subject }
 import ../tiles
+import ../window { middle_x, span_box, windows }
 import ../winds { Winds }
 
 // Only RE falls at first. It leads somewhere on DO, nowhere on TRY, and doesn't fit the rest.

@@ -1,10 +1,13 @@
-import test_tabs { BrowserTab, css, open_blank_tab, wait }
-import ../decks { FixedRoots, PlainWinds, echo_roots, late_roots, plain_roots, roots_of }
+import test_tabs { BoundingBox, BrowserTab, css, open_blank_tab, wait }
+import ../decks {
+  FixedRoots, PlainWinds, echo_roots, late_roots, plain_roots, roots_of, wide_roots,
+}
 import ../player {
-  begin, caption, drop_on, figures, knock_button, picture, play_until_ten_to_five, press_h,
-  retry_drizzle, score, span_x, steer, words,
+  begin, begin_by_touch, caption, drop_on, figures, knock_button, picture, play_until_ten_to_five,
+  press_h, retry_drizzle, score, steer, words,
 }
 import ../roots { Roots }
+import ../window { is_inside, span_x, windows }
 import ../winds { Winds }
 
 with test_tabs, Roots = echo_roots(), Winds = PlainWinds {}
@@ -198,6 +201,21 @@ test "on a phone, a tap on the hook neither steers nor drops" {
   expect figures(tab) == ["0", "6:00 pm", "3"]
   tab.tap(css(".hook"))
   expect caption(tab) == "A piece must land before the hook can be used again."
+}
+
+test "in every window the hook is big enough to tap, shows its piece and covers nothing"
+    with Roots = wide_roots() {
+  set_time_limit(2m)
+  tab = begin_by_touch("Drizzle", 1280, 800)
+  tab.press("h")
+  for (width, height) in windows {
+    tab.resize(width, height)
+    screen = BoundingBox { x: 0, y: 0, width: F64(width), height: F64(height) }
+    hook = tab.bounding_box(css(".hook"))
+    expect hook.width >= 44.0 and hook.height >= 44.0 and is_inside(hook, screen)
+    expect is_inside(tab.bounding_box(css(".hook .tile")), hook)
+    expect not tab.bounding_boxes(css("canvas, .caption, .gauge")).any(box => box.overlaps(hook))
+  }
 }
 
 // On a small phone, a dialog's button can be just where the hook is.

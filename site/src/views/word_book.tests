@@ -29,3 +29,16 @@ test "the book opens in alphabetical order" with test_tabs {
   expect shown[..3] == ["ACCEPTABILITY", "ACCEPTABLE", "ACCEPTABLENESS"]
   expect shown == families.built_in.flat_map(family => family.forms).sorted()[..shown.size]
 }
+
+test "the book fits a phone, either way up" with test_tabs {
+  tab = open_tab("/")
+  tab.set_frame_rate(4)
+  (width, height) = each((360, 640), (740, 360))
+  tab.resize(width, height)
+  tab.click("Word book")
+  expect not tab.overflows_horizontally(css("dialog"))
+  table = tab.bounding_box(css("dialog tbody"))
+  expect table.x + table.width < F64(width)
+  tab.click("Close")
+  expect tab.is_visible("Play Drizzle") and tab.count(css("dialog")) == 0
+}
