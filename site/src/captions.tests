@@ -1,5 +1,4 @@
-import ./rules/game { before_four_am, before_two_am }
-import ./rules/samples { built, line_of }
+import ./rules/samples { before_four_am, before_two_am, built, line_of }
 
 fn sample() -> Line {
   line_of([

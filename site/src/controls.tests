@@ -1,6 +1,6 @@
 import test_tabs { BrowserTab, css, wait }
 import ./decks { echo_roots }
-import ./player { begin, drop_on, figures, picture, steer, words }
+import ./player { begin, drop_on, figures, overload, picture, steer, words }
 import ./roots { Roots }
 import ./window { span_x }
 
@@ -140,7 +140,7 @@ test "a held Escape closes a popup in the word book, and not the book too" {
 
 test "an Escape that's still held doesn't dismiss the night's report" {
   tab = begin("Ice storm")
-  for _ in 0..9 { drop_on(tab, 0) }
+  overload(tab, 0)
   tab.key_down("escape")
   wait(3s)
   tab.key_repeat("escape")

@@ -113,7 +113,10 @@ test "every button and figure fits every window, with a high score" with Roots =
 test "a gust's warnings and its caption fit every window" with Roots = echo_roots() {
   set_time_limit(3m)
   tab = begin("Drizzle")
-  for at in [0; 9][..] + [1, 4] { drop_on(tab, at) }
+
+  // The first span bears 38 of its 40 kg, and its gust is one piece away.
+  for _ in 0..9 { drop_on(tab, 0) }
+  for at in [1, 4] { drop_on(tab, at) }
   steer(tab, 1)
   expect tab.is_visible("Would snap the wire (44 kg)") and tab.count(css(".past-limit")) == 1
   expect tab.count(css(".hint, .outlook")) == 2 and layout_faults(tab) == []

@@ -96,6 +96,19 @@ pub fn is_town_lit(tab: BrowserTab) -> Bool {
   List.filled_by(30, i => tab.color_at(css("canvas"), F64(60 + i * 4), 600)).any(it => it.r > 120)
 }
 
+// With `echo_roots` in an ice storm, the eighth RE reaches the limit and the ninth snaps the wire.
+pub fn overload(tab: BrowserTab, at: Int) {
+  for _ in 0..9 { drop_on(tab, at) }
+}
+
+// With `echo_roots` and `PlainWinds` in an ice storm, the first span reaches its limit with the
+// twelfth RE, and the gust that follows snaps it. Four spare REs go first, to pass the time. If one
+// goes next to that span, its drag snaps the wire just before the gust.
+pub fn overload_at_first_gust(tab: BrowserTab, spare_on: Int = 2) {
+  for at in [spare_on, 4, 4, 4] { drop_on(tab, at) }
+  for _ in 0..8 { drop_on(tab, 0) }
+}
+
 // This needs `late_roots`. It ends with FUL on the hook, NESS falling, and the last gust one piece
 // away.
 pub fn play_until_ten_to_five() -> BrowserTab {

@@ -1,6 +1,6 @@
 import test_tabs { BrowserTab, TestColor, css, wait }
 import ../decks { FixedRoots, PlainWinds, echo_roots, roots_of }
-import ../player { begin, drop_on, is_town_lit, steer }
+import ../player { begin, drop_on, is_town_lit, overload, overload_at_first_gust, steer }
 import ../roots { Roots }
 import ../window { span_x }
 import ../winds { Winds }
@@ -54,7 +54,7 @@ test "a span turns red when one more piece could snap it" {
 test "the town goes dark when the wire snaps, and is lit again for the next night" {
   tab = begin("Ice storm")
   expect is_town_lit(tab)
-  for _ in 0..9 { drop_on(tab, 4) }
+  overload(tab, 4)
   wait(3s)
   expect not is_town_lit(tab)
   tab.click("Play again")
@@ -164,7 +164,7 @@ test "a gust's loose ice flies off, or with less motion fades where it sat" {
 
 test "a gust that snaps the wire leaves the loose ice to fall with its word" {
   tab = begin("Ice storm")
-  for at in [2, 4, 4, 4][..] + [0; 8] { drop_on(tab, at) }
+  overload_at_first_gust(tab)
   wait(1.5s)
   expect tab.has_text(css(".caption"), "in a gust")
   expect find_y(tab, span_x(0) + 10.0, 520, 560, is_gray) is not none
@@ -195,10 +195,7 @@ test "the halves of a snapped wire swing, or with less motion hang still" {
   (is_calm, is_gust) = (each(true, false), each(true, false))
   tab = begin("Ice storm")
   tab.set_reduced_motion(is_calm)
-  for at in (if is_gust { [2, 4, 4, 4][..] + [0; 8] } else { List.filled(9, 0) }) {
-    drop_on(tab, at)
-  }
-
+  if is_gust { overload_at_first_gust(tab) } else { overload(tab, 0) }
   expect tab.has_text(
     css(".caption"),
     if is_gust { "32 kg of ice and 4 kg" } else { "under 36 kg" },

@@ -1,4 +1,4 @@
-import ./samples { built, line_of, plain_deck, plain_track }
+import ./samples { before_four_am, before_two_am, built, line_of, plain_deck, plain_track, span_of }
 
 // It's a game in which every piece so far has joined one of these words.
 fn game_with(words: [Word], falling: Piece?) -> Game {
@@ -130,27 +130,11 @@ test "dawn waits for the last full word, and pays for spare visits" {
   expect game.ending() == :dawn and game.score() == 30 + 650 + 3 * 250
 }
 
-// The game just before the gust that comes with this piece of the night.
+// The game just before the gust that comes with this piece of the night. It isn't in samples.tests
+// because no other file may set a Game's fields.
 pub fn before_gust(weather: Weather, number: Int, spans: List<Span>, falling: Piece) -> Game {
   dusk = Game(weather, plain_deck(), plain_track(), 1)
   Game { ..dusk, line: Line { spans }, falling, landed: number - 1 }
-}
-
-pub fn span_of(root: Str, added: List<Piece> = [], loose: List<Piece> = []) -> Span {
-  Span { word: built(root, added), loose }
-}
-
-// Dropping FUL on GRACE brings 16 kg down on UNFAITHFUL and its loose piece.
-pub fn before_two_am(loose: Piece) -> Game {
-  faith = span_of("FAITH", [:ful, :un], [loose])
-  spans = [span_of("HELP"), span_of("LAW", [:ful]), faith, span_of("GRACE"), span_of("TRUTH")]
-  before_gust(:rain, 48, spans, :ful)
-}
-
-// UN is falling, and 20 kg is about to strike HELP.
-pub fn before_four_am() -> Game {
-  (law, faith) = (span_of("LAW", [:ful, :un, :ness]), span_of("FAITH", [:ful]))
-  before_gust(:storm, 60, [span_of("HELP"), law, faith, span_of("GRACE"), span_of("TRUTH")], :un)
 }
 
 fn strains(game: Game) -> List<Int> { positions().map(at => game.strain(at)) }

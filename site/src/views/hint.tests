@@ -1,6 +1,8 @@
 import test_tabs { BrowserTab, css, wait }
 import ../decks { FixedRoots, PlainWinds, echo_roots, roots_of }
-import ../player { begin, begin_by_touch, build_line, drop_on, knock_button, picture, steer, steer_by_keys, words }
+import ../player {
+  begin, begin_by_touch, build_line, drop_on, knock_button, picture, steer, steer_by_keys, words,
+}
 import ../roots { Roots }
 import ../rules/line { Line, Span }
 import ../rules/pieces { Piece }
@@ -40,7 +42,10 @@ test "a drizzle warns of a snap, even on a neighbor" with test_tabs, Roots = ech
 test "the hint counts the wind only when it's one piece away"
     with test_tabs, Roots = echo_roots(), Winds = PlainWinds {} {
   tab = begin("Drizzle")
-  for at in [0; 9][..] + [4] { drop_on(tab, at) }
+
+  // The first span bears 36 of its 40 kg, and its gust is two pieces away.
+  for _ in 0..9 { drop_on(tab, 0) }
+  drop_on(tab, 4)
   steer(tab, 0)
   expect tab.texts(css(".hint")) == ["Doesn’t fit"]
   drop_on(tab, 4)

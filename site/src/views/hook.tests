@@ -1,10 +1,10 @@
-import test_tabs { BoundingBox, BrowserTab, css, open_blank_tab, wait }
+import test_tabs { BoundingBox, BrowserTab, css, wait }
 import ../decks {
   FixedRoots, PlainWinds, echo_roots, late_roots, plain_roots, roots_of, wide_roots,
 }
 import ../player {
-  begin, begin_by_touch, caption, drop_on, figures, knock_button, picture, play_until_ten_to_five,
-  press_h, retry_drizzle, score, steer, words,
+  begin, begin_by_touch, caption, drop_on, figures, knock_button, overload, picture,
+  play_until_ten_to_five, press_h, retry_drizzle, score, steer, words,
 }
 import ../roots { Roots }
 import ../window { is_inside, span_x, windows }
@@ -187,13 +187,8 @@ test "a held key uses the hook once, even if a piece lands meanwhile" {
 }
 
 test "on a phone, a tap on the hook neither steers nor drops" {
-  tab = open_blank_tab()
-  tab.add_touch_screen()
   (width, height) = each((390, 700), (740, 360))
-  tab.resize(width, height)
-  tab.set_frame_rate(4)
-  tab.visit("/")
-  tab.tap("Play Drizzle")
+  tab = begin_by_touch("Drizzle", width, height)
   wait(1s)
   tab.tap("Hook, empty")
   wait(1s)
@@ -243,7 +238,7 @@ test "a finger that rests while its piece is hooked doesn't drop the next" {
 
 test "once the wire has snapped, the hook is dimmed and says why" {
   tab = begin("Ice storm")
-  for _ in 0..9 { drop_on(tab, 0) }
+  overload(tab, 0)
   tab.press("h")
   expect is_dimmed(tab) and name(tab) == "Hook, empty"
   expect caption(tab).starts_with("Nothing is falling, so the hook can’t be used. At 7:30 pm")

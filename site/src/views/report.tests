@@ -1,15 +1,13 @@
 import test_tabs { BrowserTab, css, wait }
 import ../decks { FixedRoots, PlainWinds, echo_roots, roots_of }
-import ../player { begin, caption, drop_on, figures, is_town_lit, knock_button, words }
+import ../player {
+  begin, caption, drop_on, figures, is_town_lit, knock_button, overload, overload_at_first_gust,
+  words,
+}
 import ../roots { Roots }
 import ../winds { Winds }
 
 with test_tabs, Roots = echo_roots(), Winds = PlainWinds {}
-
-// In an ice storm, the eighth RE reaches the limit and the ninth passes it.
-fn overload(tab: BrowserTab, at: Int) {
-  for _ in 0..9 { drop_on(tab, at) }
-}
 
 test "a snapped wire ends the night, and nothing can be knocked off after it" {
   tab = begin("Ice storm")
@@ -29,7 +27,7 @@ test "the report tells a snap in a gust from one just before it" {
   // The twelfth piece takes the first span to 32 kg, or with a neighbor's drag to 34.
   (other, cause) = each((2, "in a gust, under 32 kg of ice and 4 kg of wind"), (1, "under 34 kg"))
   tab = begin("Ice storm")
-  for at in [other, 4, 4, 4][..] + [0; 8] { drop_on(tab, at) }
+  overload_at_first_gust(tab, spare_on: other)
   wait(3s)
   expect tab.texts(css("dialog p"))[0]
     == "At 8:00 pm the span that held REREREDO gave way {cause}. It could bear 32."
