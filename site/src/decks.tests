@@ -39,6 +39,17 @@ fn echo_family(root: Str) -> Family {
 // Only NESS falls, and no piece is wider.
 pub fn wide_roots() -> FixedRoots { roots_of(List.filled(5, "kind kindness")) }
 
+// Each root has one way to three layers, and ends as a long word.
+pub fn heavy_roots() -> FixedRoots {
+  roots_of([
+    "honor dishonor dishonorable dishonorableness",
+    "attract attractive unattractive unattractiveness",
+    "joy enjoy enjoyable unenjoyable",
+    "will willing unwilling unwillingly",
+    "deny deniable undeniable undeniability",
+  ])
+}
+
 // The first four pieces go to FAITH and the two DOs, and stop. Sixty REs then pass through the
 // fourth span, and GRACE and HELP are hung in time for the night's 65th piece.
 pub fn late_roots() -> FixedRoots {

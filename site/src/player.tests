@@ -85,6 +85,14 @@ pub fn build_line(tab: BrowserTab, plan: [Str]) {
   })
 }
 
+// This needs `heavy_roots`. It fills every word but the first, with no loose ice.
+pub fn build_heavy_line(tab: BrowserTab) {
+  build_line(tab, [
+    "DIS- -ABLE", "-IVE UN- -NESS", "EN- -ABLE UN-", "-ING UN- -LY", "-ABLE UN- -ITY",
+  ])
+  expect words(tab) == "DISHONORABLE UNATTRACTIVENESS UNENJOYABLE UNWILLINGLY UNDENIABILITY"
+}
+
 pub fn steer_by_keys(tab: BrowserTab, at: Int) {
   aim = tab.count(css(".gauge:has(~ .aimed)"))
   for _ in 0..(at - aim).abs() {
@@ -96,7 +104,7 @@ pub fn is_town_lit(tab: BrowserTab) -> Bool {
   List.filled_by(30, i => tab.color_at(css("canvas"), F64(60 + i * 4), 600)).any(it => it.r > 120)
 }
 
-// With `echo_roots` in an ice storm, the eighth RE reaches the limit and the ninth snaps the wire.
+// In an ice storm whose pieces weigh 4 kg, the eighth reaches the limit and the ninth passes it.
 pub fn overload(tab: BrowserTab, at: Int) {
   for _ in 0..9 { drop_on(tab, at) }
 }

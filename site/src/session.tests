@@ -1,21 +1,41 @@
-import test_tabs { css, wait }
-import ./decks { FixedRoots, PlainWinds, echo_roots, roots_of }
-import ./player { begin, caption, drop_on, figures, knock_button, words }
+import test_tabs { BrowserTab, css, wait }
+import ./decks { FixedRoots, PlainWinds, echo_roots, heavy_roots, roots_of }
+import ./player {
+  begin, build_heavy_line, caption, drop_on, figures, knock_button, overload, picture, score, steer,
+  words,
+}
 import ./window { span_x }
 import ./winds { Winds }
 
 with test_tabs, Roots = echo_roots(), Winds = PlainWinds {}
 
+// What each span's button says.
+fn labels(tab: BrowserTab) -> List<Text> { tab.texts(css(".gauge button span")) }
+
 test "a row of full words pays what its button promised" {
   tab = begin("Drizzle")
   for at in [0, 0, 0, 1, 1, 1, 2] { drop_on(tab, at) }
-  expect tab.texts(css(".gauge button span"))
-    == ["Knock off", "Knock off", "Call crew", "No ice", "No ice"]
+  expect labels(tab) == ["Knock off", "Knock off", "Call crew", "No ice", "No ice"]
   expect tab.texts(css(".gauge button small")) == ["+1,700", "+1,700"]
   tab.double_click(knock_button(1))
   expect words(tab) == "SET MIX REMAKE PAINT RUN"
   expect figures(tab) == ["1,830", "7:10 pm", "4"]
   expect caption(tab) == "2 in a row! That’s 2 times the points, and 1 more crew visit."
+}
+
+test "a row of four pays four times, and earns three visits" with Roots = heavy_roots() {
+  set_time_limit(5m)
+  tab = begin("Drizzle")
+  build_heavy_line(tab)
+  expect figures(tab)[2] == "3"
+  expect tab.texts(css(".gauge button small")) == ["+10,200", "+10,200", "+10,200", "+10,200"]
+  expect labels(tab) == ["Call crew", "Knock off", "Knock off", "Knock off", "Knock off"]
+  before = score(tab)
+  steer(tab, 1)
+  tab.press("up")
+  expect score(tab) == before + 10200 and figures(tab)[2] == "6"
+  expect tab.texts(css(".strain b")) == ["14", "7", "0", "0", "0"]
+  expect caption(tab) == "4 in a row! That’s 4 times the points, and 3 more crew visits."
 }
 
 test "a double click on a full word knocks it off, and drops nothing on the next" {
@@ -84,7 +104,7 @@ test "the rain waits while no word has room" {
   // The layers score 300, and the first gust 240.
   expect figures(tab) == ["540", "8:30 pm", "3"]
   tab.press("up")
-  expect player.picture(tab) == "RE- is falling toward SET"
+  expect picture(tab) == "RE- is falling toward SET"
 }
 
 test "the caption gives a gust's score after the piece's, and the score is saved" {
@@ -154,8 +174,103 @@ test "if the crew takes the only word that a piece fits, another starts from the
   tab = begin("Ice storm")
   drop_on(tab, 0)
   wait(5s)
-  expect player.picture(tab) == "-ING is falling toward REDO"
+  expect picture(tab) == "-ING is falling toward REDO"
   tab.press("up")
   wait(4s)
-  expect player.picture(tab) == "-FUL is falling toward HELP"
+  expect picture(tab) == "-FUL is falling toward HELP"
+}
+
+// Only HELP can be filled, so the rain brings FUL, UN and NESS for it. MIND and THANK are hung
+// next.
+fn help_then_mind_roots() -> FixedRoots {
+  roots_of([
+    "help helpful unhelpful unhelpfulness", "law", "faith", "grace", "truth",
+    "mind mindful unmindful", "thank thankful",
+  ])
+}
+
+test "a knock on a bare root changes only the caption" with Roots = help_then_mind_roots() {
+  tab = begin("Drizzle")
+  steer(tab, 1)
+  tab.press("up")
+  expect caption(tab) == "There’s no ice on LAW yet."
+  expect words(tab) == "HELP LAW FAITH GRACE TRUTH" and figures(tab) == ["0", "6:00 pm", "3"]
+}
+
+test "while the rain waits, the caption gives the hook's refusal and not a knock's"
+    with Roots = help_then_mind_roots() {
+  tab = begin("Drizzle")
+  for _ in 0..3 { drop_on(tab, 0) }
+  lull = "No word can take another piece. Clear a span to go on."
+  expect caption(tab) == lull
+  tab.press("h")
+  expect caption(tab) == "Nothing is falling, so the hook can’t be used. {lull}"
+  steer(tab, 1)
+  tab.press("up")
+  expect caption(tab) == lull
+  steer(tab, 0)
+  tab.press("up")
+  expect score(tab) == 710 and caption(tab) == "UNHELPFULNESS → UNHELPFUL → HELPFUL → HELP."
+  expect picture(tab) == "-FUL is falling toward MIND"
+}
+
+test "a new piece can be hooked at once, but not dropped" with Roots = help_then_mind_roots() {
+  tab = begin("Drizzle")
+  steer(tab, 0)
+  tab.press("down")
+  tab.press("down")
+  tab.click(css(".hook"))
+  tab.press("down")
+  expect tab.name_of(css(".hook")) == "Hook, holding UN-"
+  expect words(tab) == "HELPFUL LAW FAITH GRACE TRUTH" and figures(tab) == ["10", "6:10 pm", "3"]
+}
+
+test "just after a knock, the key drops a piece that stayed, and a click doesn't"
+    with Roots = help_then_mind_roots() {
+  tab = begin("Drizzle")
+  steer(tab, 1)
+  tab.press("down")
+  wait(1s)
+  tab.press("up")
+  tab.pointer_down()
+  tab.pointer_up()
+  expect words(tab) == "HELP MIND FAITH GRACE TRUTH" and figures(tab)[1] == "6:10 pm"
+  tab.press("down")
+  expect words(tab) == "HELP MINDFUL FAITH GRACE TRUTH" and figures(tab) == ["10", "6:20 pm", "2"]
+}
+
+// Both of an ice storm's visits are spent on the third span, and HELPFUL hangs on the first.
+fn use_up_the_crew() -> BrowserTab {
+  tab = begin("Ice storm")
+  for _ in 0..2 {
+    drop_on(tab, 2)
+    tab.press("up")
+    wait(500ms)
+  }
+
+  drop_on(tab, 0)
+  tab
+}
+
+test "a span's button says why it can't be used" with Roots = help_then_mind_roots() {
+  tab = use_up_the_crew()
+  expect labels(tab) == ["No crew", "No ice", "No ice", "No ice", "No ice"]
+  overload(tab, 4)
+  expect caption(tab)
+    == "At 8:00 pm the span that held TRUTH gave way under 36 kg. It could bear 32."
+  expect labels(tab) == ["Iced up", "No ice", "No ice", "No ice", "Iced up"]
+}
+
+test "the report waits for a dialog to close, and then waits afresh"
+    with Roots = help_then_mind_roots() {
+  tab = use_up_the_crew()
+  overload(tab, 4)
+  tab.click("How to play")
+  wait(5s)
+  expect tab.texts(css("dialog h2")) == ["How to play"]
+  tab.click("Got it")
+  wait(2s)
+  expect tab.count(css("dialog")) == 0
+  wait(1s)
+  expect tab.texts(css("dialog h2")) == ["The wire snapped"]
 }

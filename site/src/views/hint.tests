@@ -1,7 +1,7 @@
 import test_tabs { BrowserTab, css, wait }
-import ../decks { FixedRoots, PlainWinds, echo_roots, roots_of }
+import ../decks { FixedRoots, PlainWinds, echo_roots, heavy_roots, roots_of }
 import ../player {
-  begin, begin_by_touch, build_line, drop_on, knock_button, picture, steer, steer_by_keys, words,
+  begin, begin_by_touch, build_heavy_line, drop_on, knock_button, picture, steer, steer_by_keys,
 }
 import ../roots { Roots }
 import ../rules/line { Line, Span }
@@ -80,25 +80,12 @@ fn expect_clear_hints(tab: BrowserTab) {
   }
 }
 
-fn heavy_roots() -> FixedRoots {
-  roots_of([
-    "honor dishonor dishonorable dishonorableness",
-    "attract attractive unattractive unattractiveness",
-    "joy enjoy enjoyable unenjoyable",
-    "will willing unwilling unwillingly",
-    "deny deniable undeniable undeniability",
-  ])
-}
-
 test "the hint hides no letter of a heavy line"
     with test_tabs, Roots = heavy_roots(), Winds = PlainWinds {} {
   set_time_limit(5m)
   tab = begin_by_touch("Drizzle", 320, 568)
   wait(1s)
-  build_line(tab, [
-    "DIS- -ABLE", "-IVE UN- -NESS", "EN- -ABLE UN-", "-ING UN- -LY", "-ABLE UN- -ITY",
-  ])
-  expect words(tab) == "DISHONORABLE UNATTRACTIVENESS UNENJOYABLE UNWILLINGLY UNDENIABILITY"
+  build_heavy_line(tab)
   expect tab.texts(css(".strain b")) == ["23", "33", "32", "31", "25"]
   steer_by_keys(tab, 1)
   wait(2s)
