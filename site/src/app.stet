@@ -56,9 +56,7 @@ view Page() {
         }
       </div>
     </div>
-    <p class="caption" role="status">
-      if session.game is none { "Choose tonight’s weather." } else { "{session.caption}" }
-    </p>
+    <p class="caption" role="status">{session.caption}</p>
     if session.game is some(game) {
       <hook.Hook game={game}/>
       <dashboard.Gauges game={game}/>

@@ -1,11 +1,39 @@
 // The sentences under the picture, which say what the last move did and what the wind will do.
 must not panic
 
-import ./rules/game { Ending, Game, Hooking, Knock, pieces_per_night, points_per_spare_visit }
+import ./rules/game {
+  Ending, Game, Hooking, Knock, Landing, pieces_per_night, points_per_spare_visit,
+}
 import ./rules/line { Line, Position }
 import ./rules/pieces { Piece }
 import ./rules/wind { Strike }
 import ./rules/word { Word }
+
+// What's said of the last move. A lull takes its place, unless it `outlasts_lull`.
+pub data Remark { words: Text, outlasts_lull: Bool = false }
+
+// All that the caption says now.
+pub fn current(night: Game, last_move: Remark) -> Text {
+  why = lull(night) else return last_move.words
+  if last_move.outlasts_lull { "{last_move.words} {why}" } else { why }
+}
+
+// A gust's score follows what the piece made, and is given even if the rain then waits.
+pub fn after_landing(before: Line, at: Position, done: Landing) -> Remark {
+  proved require before.takes(done.piece)
+
+  made = landing(before, at, done.piece)
+  if done.strike is some(strike) and strike.is_ridden_out {
+    return Remark { words: "{made} {gust(strike)}", outlasts_lull: true }
+  }
+
+  Remark { words: made }
+}
+
+// A refusal is given even in a lull, which may be the reason for it.
+pub fn after_hooking(done: Hooking) -> Remark {
+  Remark { words: hook(done), outlasts_lull: not done.is_allowed() }
+}
 
 pub fn opening(has_touch_screen: Bool) -> Text {
   if has_touch_screen {
@@ -15,7 +43,7 @@ pub fn opening(has_touch_screen: Bool) -> Text {
   "Steer with the mouse or ← →. Drop with a click or ↓."
 }
 
-pub fn landing(before: Line, at: Position, piece: Piece) -> Text {
+fn landing(before: Line, at: Position, piece: Piece) -> Text {
   proved require before.takes(piece)
 
   base = before.spans[at].word
@@ -43,8 +71,8 @@ fn misfit(before: Line, base: Word, piece: Piece) -> Text {
   "{reason}, so the piece froze to the wire. It would have fit {better.word.spelling}."
 }
 
-// This follows the landing's caption. A gust that snaps the wire is told of by `ending`.
-pub fn gust(ridden_out: Strike) -> Text {
+// A gust that snaps the wire is told of by `ending`.
+fn gust(ridden_out: Strike) -> Text {
   deed = if ridden_out.blown.is_empty() { "" } else { " blew the loose ice off, and" }
   "The {ridden_out.gust.force} kg gust{deed} scored {ridden_out.points.with_commas()}."
 }
@@ -60,7 +88,7 @@ pub fn knock(before: Line, at: Position, done: Knock) -> Text {
   }
 }
 
-pub fn hook(done: Hooking) -> Text {
+fn hook(done: Hooking) -> Text {
   match done {
     :hang(piece, none) => "{piece.letters} is on the hook."
     :hang(piece, some(freed)) => "{piece.letters} is on the hook, and {freed.letters} is falling."
@@ -85,7 +113,7 @@ pub fn outlook(night: Game) -> Text? {
 }
 
 // If nothing is falling, this says why.
-pub fn lull(night: Game) -> Text? {
+fn lull(night: Game) -> Text? {
   if night.ending() is some(how) { return ending(night, how) }
   if night.falling is not none { return none }
   if night.landed == pieces_per_night {

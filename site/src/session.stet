@@ -1,5 +1,5 @@
 // The game that's being played, and what the player can do to it.
-import ./captions
+import ./captions { Remark }
 import ./records
 import ./roots { Roots }
 import ./rules/game { Game, Knock, points_for }
@@ -28,8 +28,7 @@ pub var score_to_beat = 0
 pub var scene = Scene()
 
 var fallen_seconds = 0.0
-var last_move = ""
-var last_move_outlasts_lull = false
+var last_move = Remark { words: "" }
 
 // The time since a move was made or a sheet was closed.
 var quiet_seconds = 0.0
@@ -50,20 +49,14 @@ pub live shows_report =
 
 pub live has_settled = @quiet_seconds >= settling_seconds
 pub live was_just_uncovered = @uncovered_seconds < settling_seconds
-pub live caption = if @game is some(game) { caption_of(game) } else { @last_move }
+
+pub live caption = if @game is some(game) {
+  captions.current(game, @last_move)
+} else {
+  "Choose tonight’s weather."
+}
+
 pub live subject = if @game is some(game) { subject_of(game) } else { showcase() }
-
-// A lull takes the place of the last move's caption, unless that gives a gust's score or says why
-// the hook can't be used.
-fn caption_of(night: Game) -> Text {
-  lull = captions.lull(night) else return @last_move
-  if @last_move_outlasts_lull { "{@last_move} {lull}" } else { lull }
-}
-
-fn say(words: Text) {
-  @last_move = words
-  @last_move_outlasts_lull = false
-}
 
 fn subject_of(night: Game) -> Subject {
   descent = @fallen_seconds / night.fall_seconds()
@@ -89,7 +82,7 @@ pub fn start(weather: Weather) {
   @game = Game(weather, Roots.deck(new_seed()), Winds.track(new_seed()), new_seed())
   @score_to_beat = records.best_score(weather)
   @aim = 2
-  say(captions.opening(Window.matches_media("(pointer: coarse)")))
+  @last_move = Remark { words: captions.opening(Window.matches_media("(pointer: coarse)")) }
   @quiet_seconds = 0.0
   @uncovered_seconds = 0.0
   @fallen_seconds = 0.0
@@ -132,18 +125,14 @@ fn land() {
   }
 
   @scene.show(@aim, :landed(landing.points))
-  say(captions.landing(before.line, @aim, landing.piece))
   if landing.strike is some(strike) { show_strike(strike) }
+  @last_move = captions.after_landing(before.line, @aim, landing)
   @fallen_seconds = 0.0
 }
 
 fn show_strike(strike: Strike) {
   sound.gust(strike.gust.force)
   @scene.show(strike.gust.at, :gust(strike))
-  if strike.is_ridden_out {
-    @last_move += " {captions.gust(strike)}"
-    @last_move_outlasts_lull = true
-  }
 }
 
 pub fn knock(at: Position) {
@@ -153,7 +142,7 @@ pub fn knock(at: Position) {
   done = next.knock(at)
   if done.is_allowed() { move_to(next) }
   show_knock(before.line, at, done)
-  say(captions.knock(before.line, at, done))
+  @last_move = Remark { words: captions.knock(before.line, at, done) }
   if next.falling != before.falling { @fallen_seconds = 0.0 }
 }
 
@@ -162,12 +151,10 @@ pub fn use_hook() {
   before = @game else return
   var next = copy before
   done = next.use_hook()
-  say(captions.hook(done))
+  @last_move = captions.after_hooking(done)
   if done.is_allowed() {
     move_to(next)
     @fallen_seconds = 0.0
-  } else {
-    @last_move_outlasts_lull = true
   }
 }
 
