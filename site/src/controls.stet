@@ -4,6 +4,7 @@ import ./rules/line { Position }
 import ./scene { hanger_length }
 import ./session { Turn }
 import ./stage { Stage }
+import ./timers
 
 pub type Action = left | right | drop | knock | hook | pause
 
@@ -42,9 +43,8 @@ pub fn press_key_in_dialog(event: KeyEvent) {
   if event.repeat and event.key == "Escape" { event.prevent_default() }
 }
 
-// A dialog's button may have been over the hook, and have had a double click.
 pub fn click_hook() {
-  if not session.was_just_uncovered { session.use_hook() }
+  if timers.can_click_hook { session.use_hook() }
 }
 
 // Each of Enter's repeats would press the hook again.
@@ -95,8 +95,7 @@ fn span_under(event: PointerEvent) -> Position { stage.span_under(event.x / even
 
 // Returns none if a press here only steers.
 fn move_under(event: PointerEvent) -> Move? {
-  // The second half of a double click mustn't make another move.
-  if not session.has_settled { return none }
+  if not timers.can_press_picture { return none }
   at = span_under(event)
   scale = stage.height / event.height
   is_at_word = event.y * scale > word_top(Stage { width: event.width * scale }, at)

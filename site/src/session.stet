@@ -2,24 +2,19 @@
 import ./captions { Remark }
 import ./records
 import ./roots { Roots }
-import ./rules/game { Game, Knock, points_for }
+import ./rules/game { Ending, Game, Knock, points_for }
 import ./rules/line { Line, Position, positions, span_count }
 import ./rules/weather { Weather }
 import ./rules/wind { Strike }
 import ./scene { Falling, Scene, Subject, showcase }
 import ./sound
+import ./timers
 import ./winds { Winds }
-
-// A new piece can't be dropped for this long, since the press was probably meant for the last one.
-const settling_seconds = 0.3
-
-// The report waits this long, so that the ending can be seen.
-const report_delay_seconds = 2.5
 
 pub type Sheet = pause | help | word_book
 
 // This changes whenever the falling piece lands or is hooked.
-pub data Turn { landed: Int, is_hook_spent: Bool }
+pub data Turn { landed: Int = 0, is_hook_spent: Bool = false }
 
 pub var game: Game? = none
 pub var aim: Position = 2
@@ -27,28 +22,12 @@ pub var sheet: Sheet? = none
 pub var score_to_beat = 0
 pub var scene = Scene()
 
-var fallen_seconds = 0.0
 var last_move = Remark { words: "" }
-
-// The time since a move was made or a sheet was closed.
-var quiet_seconds = 0.0
-
-// The time since the night began or a sheet was closed.
-var uncovered_seconds = 0.0
 
 pub live is_under_way = @game is some(game) and game.ending() is none
 pub live is_running = @is_under_way and @sheet is none
-
-pub live turn = Turn {
-  landed: @game?.landed else 0,
-  is_hook_spent: @game?.is_hook_spent else false,
-}
-
-pub live shows_report =
-  not @is_under_way and @sheet is none and @quiet_seconds >= report_delay_seconds
-
-pub live has_settled = @quiet_seconds >= settling_seconds
-pub live was_just_uncovered = @uncovered_seconds < settling_seconds
+pub live turn = if @game is some(game) { turn_of(game) } else { Turn {} }
+pub live shows_report = not @is_under_way and @sheet is none and timers.can_show_report
 
 pub live caption = if @game is some(game) {
   captions.current(game, @last_move)
@@ -58,8 +37,12 @@ pub live caption = if @game is some(game) {
 
 pub live subject = if @game is some(game) { subject_of(game) } else { showcase() }
 
+fn turn_of(night: Game) -> Turn {
+  Turn { landed: night.landed, is_hook_spent: night.is_hook_spent }
+}
+
 fn subject_of(night: Game) -> Subject {
-  descent = @fallen_seconds / night.fall_seconds()
+  descent = timers.fallen_seconds / night.fall_seconds()
   Subject {
     line: night.line,
     limit: night.weather.limit,
@@ -83,17 +66,15 @@ pub fn start(weather: Weather) {
   @score_to_beat = records.best_score(weather)
   @aim = 2
   @last_move = Remark { words: captions.opening(Window.matches_media("(pointer: coarse)")) }
-  @quiet_seconds = 0.0
-  @uncovered_seconds = 0.0
-  @fallen_seconds = 0.0
+  timers.note_uncovered()
+  timers.note_new_piece()
 }
 
 pub fn advance(seconds: F64) {
-  @quiet_seconds += seconds
-  @uncovered_seconds += seconds
+  timers.advance(seconds)
   if @is_running and @game is some(game) and game.falling is not none {
-    @fallen_seconds += seconds
-    if @fallen_seconds >= game.fall_seconds() { land() }
+    timers.let_fall(seconds)
+    if timers.fallen_seconds >= game.fall_seconds() { land() }
   }
 
   @scene.advance(
@@ -108,14 +89,14 @@ pub fn aim_at(at: Int) {
 }
 
 pub fn drop() {
-  if @is_running and @fallen_seconds >= settling_seconds { land() }
+  if @is_running and timers.can_drop { land() }
 }
 
 fn land() {
   before = @game else return
   var next = copy before
   landing = next.land(@aim) else return
-  move_to(next)
+  finish_move(before, next)
   if landing.fits {
     word = next.line.spans[@aim].word
     records.note_built(word.spelling)
@@ -127,7 +108,6 @@ fn land() {
   @scene.show(@aim, :landed(landing.points))
   if landing.strike is some(strike) { show_strike(strike) }
   @last_move = captions.after_landing(before.line, @aim, landing)
-  @fallen_seconds = 0.0
 }
 
 fn show_strike(strike: Strike) {
@@ -140,10 +120,9 @@ pub fn knock(at: Position) {
   before = @game else return
   var next = copy before
   done = next.knock(at)
-  if done.is_allowed() { move_to(next) }
+  if done.is_allowed() { finish_move(before, next) }
   show_knock(before.line, at, done)
   @last_move = Remark { words: captions.knock(before.line, at, done) }
-  if next.falling != before.falling { @fallen_seconds = 0.0 }
 }
 
 pub fn use_hook() {
@@ -151,22 +130,30 @@ pub fn use_hook() {
   before = @game else return
   var next = copy before
   done = next.use_hook()
+  if done.is_allowed() { finish_move(before, next) }
   @last_move = captions.after_hooking(done)
-  if done.is_allowed() {
-    move_to(next)
-    @fallen_seconds = 0.0
-  }
 }
 
-fn move_to(next: Game) {
+// Every move that's allowed ends here, which restarts the timers, saves the score and sounds any
+// ending.
+fn finish_move(before: Game, next: Game) {
+  @game = next
+  timers.note_move()
+
+  // Each turn has a new piece, even if it's just like the last, and a knock may bring one too.
+  if turn_of(next) != turn_of(before) or next.falling != before.falling { timers.note_new_piece() }
+  save_score(before, next)
+  if next.ending() is some(ending) { sound_ending(ending) }
+}
+
+fn save_score(before: Game, next: Game) {
   // This night's score is saved as it goes, so a higher one is another's, maybe from another tab.
   best = records.best_score(next.weather)
-  if @game is some(game) and best > game.score() { @score_to_beat = best }
-
-  @game = next
-  @quiet_seconds = 0.0
+  if best > before.score() { @score_to_beat = best }
   records.note_score(next.weather, next.score())
-  ending = next.ending() else return
+}
+
+fn sound_ending(ending: Ending) {
   if ending == :dawn { sound.dawn() } else { sound.blackout() }
 }
 
@@ -191,8 +178,7 @@ pub fn open(wanted: Sheet) { @sheet = wanted }
 
 pub fn close_sheet() {
   @sheet = none
-  @quiet_seconds = 0.0
-  @uncovered_seconds = 0.0
+  timers.note_uncovered()
 }
 
 pub fn leave() {
