@@ -81,7 +81,7 @@ def wait_for(condition):
 # Each piece goes to a word that it helps. Whatever the roots, one is full within eleven pieces, and
 # the wire can't have snapped.
 def play_until_a_word_is_full_and_a_gust_is_forecast(tab):
-    tab.tap(".forecast .primary", 0.5)
+    tab.tap(".weather-choice .primary", 0.5)
     wait_for(lambda: tab.texts(".clock"))
     while not (tab.texts(".gauge .primary") and tab.texts(".outlook")):
         clock = tab.texts(".clock")
@@ -98,7 +98,7 @@ def check(tab, address):
     tab.call("Emulation.setTouchEmulationEnabled", enabled=True)
     for end in [0, 1]:
         tab.call("Page.navigate", url=address)
-        wait_for(lambda: tab.texts(".forecast"))
+        wait_for(lambda: tab.texts(".weather-choice"))
         assert tab.read("getComputedStyle(document.documentElement).fontSize") == "24px"
         play_until_a_word_is_full_and_a_gust_is_forecast(tab)
         assert not tab.read(CROWDED), f"these are crowded: {tab.read(CROWDED)}"

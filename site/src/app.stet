@@ -61,7 +61,7 @@ view Page() {
       <hook.Hook game={game}/>
       <dashboard.Gauges game={game}/>
     } else {
-      <welcome.Forecast/>
+      <welcome.WeatherChoice/>
     }
     <sheets.OpenSheet/>
     if session.shows_report and session.game is some(game) { <report.Report game={game}/> }

@@ -168,7 +168,7 @@ pub fn Scene.wire_point(self, on: Stage, at: Position, along: F64) -> Point {
   }
 }
 
-// The middle of the top edge of a span's word.
+// The anchor that a span's word hangs from, which is the middle of its top edge.
 pub fn Scene.word_point(self, on: Stage, at: Position) -> Point {
   Point { x: on.middle(at) + @swing_x(on, at), y: @wire_point(on, at, 0.5).y + hanger_length }
 }

@@ -22,14 +22,14 @@ const note_descent = 0.2
 
 pub fn paint(pen: Pen, on: Stage, scene: Scene, wire: Line) {
   for effect in scene.effects {
-    (hook, age) = (scene.word_point(on, effect.at), effect.age)
+    (anchor, age) = (scene.word_point(on, effect.at), effect.age)
     match effect.kind {
       :landed(points) => {
-        paint_streak(pen, hook, age)
-        paint_shards(pen, hook, age, if points > 0 { "#e4fcff" } else { "#8d9ab3" })
+        paint_streak(pen, anchor, age)
+        paint_shards(pen, anchor, age, if points > 0 { "#e4fcff" } else { "#8d9ab3" })
       }
-      :shed(word, _) => paint_peeling(pen, on, scene, hook, word, age)
-      :crew(word) => truck.paint(pen, on, hook, word, age)
+      :shed(word, _) => paint_peeling(pen, on, scene, anchor, word, age)
+      :crew(word) => truck.paint(pen, on, anchor, word, age)
       :gust(_) => {}
     }
   }
@@ -41,9 +41,9 @@ pub fn paint(pen: Pen, on: Stage, scene: Scene, wire: Line) {
   }
 }
 
-fn paint_streak(pen: Pen, hook: Point, age: F64) {
+fn paint_streak(pen: Pen, anchor: Point, age: F64) {
   pen.fill_style = "rgb(220 245 255 / {(0.4 * (1.0 - phase(age, 0, 0.3))).to_fixed(3)})"
-  spike(pen, hook.x, hook.y - 24.0, 44, cloud_y - hook.y)
+  spike(pen, anchor.x, anchor.y - 24.0, 44, cloud_y - anchor.y)
 }
 
 pub fn paint_shards(pen: Pen, from: Point, age: F64, color: Str) {
@@ -127,16 +127,16 @@ fn paint_note(pen: Pen, note: Note, x: F64, y: F64) {
 }
 
 // As the word falls, it's peeled back to its root.
-fn paint_peeling(pen: Pen, on: Stage, scene: Scene, hook: Point, word: Word, age: F64) {
+fn paint_peeling(pen: Pen, on: Stage, scene: Scene, anchor: Point, word: Word, age: F64) {
   stages = word.peelings()
   for peel in 0..stages.size {
     moment = F64(peel) * peel_interval
-    paint_shards(pen, fallen(hook, moment).moved(0, 20), age - moment, "#cdeeff")
+    paint_shards(pen, fallen(anchor, moment).moved(0, 20), age - moment, "#cdeeff")
   }
 
-  point = fallen(hook, age)
+  point = fallen(anchor, age)
   shown = stages[(age / peel_interval).floor().to_int_clamped(0, stages.size - 1)]
-  glow(pen, hook.x, hook.y, 190, "200 240 255", 0.6 * (1.0 - phase(age, 0, 0.5)))
+  glow(pen, anchor.x, anchor.y, 190, "200 240 255", 0.6 * (1.0 - phase(age, 0, 0.5)))
   pen.save()
   pen.global_alpha = 1.0 - phase(age, 1.6, 2)
   pen.translate(point.x, point.y)
@@ -146,6 +146,6 @@ fn paint_peeling(pen: Pen, on: Stage, scene: Scene, hook: Point, word: Word, age
 }
 
 // It drops fast at first, to make room for the next root, and then drifts so that it can be read.
-fn fallen(hook: Point, age: F64) -> Point {
-  hook.moved(0, (road_y - 70.0 - hook.y) * (age / 2.0).sqrt())
+fn fallen(anchor: Point, age: F64) -> Point {
+  anchor.moved(0, (road_y - 70.0 - anchor.y) * (age / 2.0).sqrt())
 }

@@ -5,19 +5,19 @@ import ../stage { Point, Stage, road_y }
 import ./brush { Pen, disc, glow, mix, phase, rounded_box, stroke_through }
 import ./lettering
 
-pub fn paint(pen: Pen, on: Stage, hook: Point, word: Word, age: F64) {
-  driven_off = phase(age, 1.3, 2.2) * (on.width + 120.0 - hook.x)
-  bed = Point { x: mix(-120, hook.x, phase(age, 0, 0.4)) + driven_off, y: road_y - 12.0 }
+pub fn paint(pen: Pen, on: Stage, anchor: Point, word: Word, age: F64) {
+  driven_off = phase(age, 1.3, 2.2) * (on.width + 120.0 - anchor.x)
+  bed = Point { x: mix(-120, anchor.x, phase(age, 0, 0.4)) + driven_off, y: road_y - 12.0 }
   lowered = phase(age, 0.55, 1.2)
   reach = phase(age, 0.3, 0.55) - lowered
   stowed_y = bed.y - 26.0
-  tip = Point { x: bed.x, y: mix(stowed_y, hook.y, reach) + 12.0 }
+  tip = Point { x: bed.x, y: mix(stowed_y, anchor.y, reach) + 12.0 }
   elbow = Point { x: bed.x - mix(44, 26, reach), y: (bed.y + tip.y) / 2.0 }
   stroke_through(pen, [bed, elbow, tip], "#e8eef9", 6)
   paint_body(pen, bed, age)
 
   pen.save()
-  pen.translate(hook.x + driven_off, mix(hook.y, stowed_y, lowered))
+  pen.translate(anchor.x + driven_off, mix(anchor.y, stowed_y, lowered))
   pen.scale(mix(1, 0.4, lowered), mix(1, 0.4, lowered))
   lettering.paint_word(pen, word, on.span_width())
   pen.restore()

@@ -67,11 +67,11 @@ fn paint_wire(pen: Pen, wire: [Point], load: Int, is_at_risk: Bool, time: F64) {
 }
 
 fn paint_hanging_word(pen: Pen, on: Stage, scene: Scene, at: Position, span: Span) {
-  hook = scene.word_point(on, at)
-  hanger = [hook.moved(-10, 3), scene.wire_point(on, at, 0.5), hook.moved(10, 3)]
+  anchor = scene.word_point(on, at)
+  hanger = [anchor.moved(-10, 3), scene.wire_point(on, at, 0.5), anchor.moved(10, 3)]
   stroke_through(pen, hanger, "#b5d6f5", 1.5)
   pen.save()
-  pen.translate(hook.x, hook.y)
+  pen.translate(anchor.x, anchor.y)
   pen.rotate(scene.word_tilt(at))
   pen.scale(scene.word_size(at), scene.word_size(at))
   if span.word.is_full() {
@@ -85,8 +85,8 @@ fn paint_hanging_word(pen: Pen, on: Stage, scene: Scene, at: Position, span: Spa
 // The word and its ice crash to the road, and the halves of the wire swing down, spitting sparks.
 fn paint_break(pen: Pen, on: Stage, scene: Scene, at: Position, span: Span) {
   age = scene.seconds_since_ending
-  hook = scene.word_point(on, at)
-  glow(pen, hook.x, hook.y, 420, "190 230 255", 0.9 * (1.0 - phase(age, 0, 0.7)))
+  anchor = scene.word_point(on, at)
+  glow(pen, anchor.x, anchor.y, 420, "190 230 255", 0.9 * (1.0 - phase(age, 0, 0.7)))
   for side, direction in [1.0, -1.0] {
     half = dangling_half(scene.pole_top(on, at + side), direction, on.span_width(), scene.dangle())
     paint_wire(pen, half, 0, false, 0)
@@ -96,11 +96,11 @@ fn paint_break(pen: Pen, on: Stage, scene: Scene, at: Position, span: Span) {
 
   drop = min(age * age * 2.0, 1.0)
   var fallen = loose_ice.pile(on, scene, at, span.loose)
-  for edit perch in fallen { perch.top.y += (road_y - 44.0 - hook.y) * drop }
+  for edit perch in fallen { perch.top.y += (road_y - 44.0 - anchor.y) * drop }
   loose_ice.paint(pen, fallen)
 
   pen.save()
-  pen.translate(hook.x, mix(hook.y, road_y - 44.0, drop))
+  pen.translate(anchor.x, mix(anchor.y, road_y - 44.0, drop))
   pen.rotate(drop * 0.16)
   lettering.paint_word(pen, span.word, on.span_width())
   pen.restore()

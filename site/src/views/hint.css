@@ -1,4 +1,4 @@
-.track {
+.hint-slot {
   position: relative;
   width: max-content;
   height: 2em;

@@ -24,7 +24,7 @@ pub view Hint(game: Game, at: Position) {
 
   // The middle of the label is under the word, unless that would push it off the screen.
   <div
-    class="track"
+    class="hint-slot"
     style.left="{percent}%"
     style.translate="clamp({1.0 - percent}cqw, -50%, {99.0 - percent}cqw - 100%)"
   >

@@ -1,5 +1,5 @@
 /* It keeps its place when it's empty, so that the picture doesn't jump. */
-.foot {
+.outlook-slot {
   display: flex;
   justify-content: center;
   height: 1.5em;
@@ -22,5 +22,5 @@
 }
 
 @media (height < 30rem) {
-  .foot { height: 1.2em; }
+  .outlook-slot { height: 1.2em; }
 }

@@ -4,7 +4,7 @@ import ../captions
 import ../rules/game { Game }
 
 pub view Outlook(game: Game) {
-  <div class="foot" role="status">
+  <div class="outlook-slot" role="status">
     if captions.outlook(game) is some(words) {
       <p class="outlook"><Icon name={icons.wind}/>{words}</p>
     }

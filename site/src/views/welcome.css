@@ -27,7 +27,7 @@ p {
 
 p strong { color: var(--lamp); }
 
-.forecast {
+.weather-choice {
   display: grid;
   grid-template-columns: repeat(3, minmax(0, 17rem));
   justify-content: center;
@@ -50,7 +50,7 @@ button small { color: inherit; font-weight: 400; }
 button .best { font-weight: 700; }
 
 @media (height < 30rem) {
-  .forecast { padding-block: 0.2rem; }
+  .weather-choice { padding-block: 0.2rem; }
 }
 
 /* In a small upright window, the title starts below the toolbar. */

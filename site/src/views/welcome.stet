@@ -20,8 +20,8 @@ table blurb(weather: Weather) -> Str {
   :storm   => "Fast ice on a weak wire"
 }
 
-pub view Forecast() {
-  <div class="forecast" role="group" aria-label="Choose tonight’s weather">
+pub view WeatherChoice() {
+  <div class="weather-choice" role="group" aria-label="Choose tonight’s weather">
     for weather in Weather.all {
       best = records.best_score(weather)
       is_first = weather == :drizzle
