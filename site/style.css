@@ -39,31 +39,45 @@ main > :not(dialog) { grid-column: 1 / -1; }
 main > .hook { grid-column: 2; width: 8.5rem; margin: 0.125rem 2vw 0.125rem 0; }
 main:has(> .hook) > .caption { grid-column: 1; }
 
-/* The picture is 700 units high. No piece is ever in its top 70, so the header lies over those, and
-   no hanging letter is ever in its `--foot`, so the hint and the forecast lie over that. If either
-   needs more room, the picture shrinks away from it, and the clouds' color fills the gap. */
+/* The header lies over the picture's head, where no piece ever is. The hint and the forecast lie
+   over its foot, where no letter ever hangs. If either needs more room, the picture shrinks away
+   from it, and the clouds' color fills the gap. These measures are in the units of stage.stet. */
 .stage {
+  /* This has to equal `height` in stage.stet. */
+  --picture-height: 700;
+
+  /* This is `cloud_y` in stage.stet, less half of the tallest piece and some room for it to tilt.
+     paint/falling.tests checks that it's small enough. */
+  --head: 70;
+
   position: relative;
   display: grid;
-  grid-template: minmax(10%, auto) minmax(0, 1fr) auto / 100%;
+  grid-template-columns: 100%;
+  grid-template-rows:
+    minmax(calc(100% * var(--head) / var(--picture-height)), auto) minmax(0, 1fr) auto;
   container-type: size;
   background: #151c3a;
   user-select: none;
 }
 
+/* This is what's left below `wire_y` in stage.stet, the wire's deepest sag and the tallest stack of
+   tiles. views/hint.tests checks that it's small enough, here and below. */
 .stage > * { --foot: 84; }
 
-/* In a picture this wide, tiles.stet lays a word out in a row, which doesn't hang as low. */
+/* At 4 / 3 a span is 179 units wide, which has to be at least `narrowest_row` in tiles.stet. A word
+   is then laid out in a row, which doesn't hang as low. */
 @container (aspect-ratio > 4 / 3) {
   .stage > * { --foot: 120; }
 }
 
+/* The picture's middle fills the grid's middle row, and its head and foot reach out of that. */
 canvas {
+  --middle: calc(var(--picture-height) - var(--head) - var(--foot));
   position: absolute;
   grid-area: 2 / 1 / 3 / 2;
-  top: calc(-100% * 70 / (630 - var(--foot)));
+  top: calc(-100% * var(--head) / var(--middle));
   width: 100%;
-  height: calc(100% * 700 / (630 - var(--foot)));
+  height: calc(100% * var(--picture-height) / var(--middle));
   touch-action: none;
 }
 
@@ -85,7 +99,7 @@ canvas:active { outline: none; }
   display: flex;
   flex-direction: column;
   grid-row: 3;
-  min-height: calc(100cqh * var(--foot) / 700);
+  min-height: calc(100cqh * var(--foot) / var(--picture-height));
   pointer-events: none;
 }
 

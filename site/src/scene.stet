@@ -3,7 +3,7 @@ import ./rules/families
 import ./rules/game { Ending }
 import ./rules/line { Line, Position, Span, positions, span_count }
 import ./rules/pieces { Piece }
-import ./rules/wind { Strike }
+import ./rules/wind { Strike, strongest_force }
 import ./rules/word { Word }
 import ./stage { Point, Stage, cloud_y, wire_y }
 import ./tiles { Placed, Tile, kind_of }
@@ -130,7 +130,7 @@ pub fn Scene.swing(self, at: Position) -> F64 {
   if @is_calm { return 0.0 }
   @effects.sum(effect => {
     :gust(strike) = effect.kind else return 0.0
-    strength = (F64(strike.gust.push(at)) / 22.0).sqrt()
+    strength = (F64(strike.gust.push(at)) / F64(strongest_force)).sqrt()
     strength * (effect.age * 8.0).sin() * (1.0 - effect.age / effect_seconds).pow(2)
   })
 }

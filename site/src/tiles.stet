@@ -37,7 +37,8 @@ const letter_width = 0.6
 const padding = 0.56
 const tile_height = 1.6
 
-const narrowest_row = 170.0
+// A narrower span stacks its tiles. The `@container` rule in style.css depends on this.
+pub const narrowest_row = 170.0
 
 pub fn Tile.place(self, font_size: F64) -> Placed {
   width = (F64(@letters.size) * letter_width + padding) * font_size

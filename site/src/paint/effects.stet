@@ -4,7 +4,7 @@ import math { tau }
 import ../rules/line { Line, Position, positions }
 import ../rules/pieces { Piece }
 import ../rules/word { Word }
-import ../scene { Effect, Scene }
+import ../scene { Effect, Scene, hanger_length }
 import ../stage { Point, Stage, cloud_y, road_y, wire_y }
 import ./brush { Pen, glow, mix, noise, phase, spike }
 import ./lettering
@@ -43,7 +43,7 @@ pub fn paint(pen: Pen, on: Stage, scene: Scene, wire: Line) {
 
 fn paint_streak(pen: Pen, anchor: Point, age: F64) {
   pen.fill_style = "rgb(220 245 255 / {(0.4 * (1.0 - phase(age, 0, 0.3))).to_fixed(3)})"
-  spike(pen, anchor.x, anchor.y - 24.0, 44, cloud_y - anchor.y)
+  spike(pen, anchor.x, anchor.y - hanger_length, 44, cloud_y - anchor.y)
 }
 
 pub fn paint_shards(pen: Pen, from: Point, age: F64, color: Str) {

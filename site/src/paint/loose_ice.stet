@@ -4,7 +4,7 @@ import ../rules/line { Position }
 import ../rules/pieces { Piece }
 import ../scene { Scene }
 import ../stage { Point, Stage }
-import ../tiles { Placed, Tile }
+import ../tiles { Placed, Tile, narrowest_row }
 import ./brush { Pen, mix, noise }
 import ./lettering
 
@@ -12,7 +12,7 @@ import ./lettering
 pub data Perch { placed: Placed, row: Int, top: Point, tilt: F64 }
 
 pub fn pile(on: Stage, scene: Scene, at: Position, loose: [Piece]) -> List<Perch> {
-  places: List<F64> = if on.span_width() < 170.0 { [0.5] } else { [0.5, 0.3, 0.7] }
+  places: List<F64> = if on.span_width() < narrowest_row { [0.5] } else { [0.5, 0.3, 0.7] }
   List.filled_by(loose.size, i => {
     along = places[i % places.size]
     (point, ahead) = (scene.wire_point(on, at, along), scene.wire_point(on, at, along + 0.01))

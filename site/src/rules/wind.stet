@@ -11,6 +11,7 @@ const pieces_per_hour = 6
 
 const first_force = 4
 const force_added_hourly = 2
+pub const strongest_force = first_force + force_added_hourly * (gusts_per_night - 1)
 
 // A gust that's ridden out scores this for each layer of the word in its path.
 const points_per_kilogram = 20

@@ -12,6 +12,7 @@ test "a gust is forecast for each hour from 8 pm to 5 am, and each is 2 kg stron
     (42, 3, 14), (48, 2, 16), (54, 1, 18), (60, 0, 20), (66, 2, 22),
   ]
   expect due == gusts.flat_map(gust => List.filled(6, gust))
+  expect strongest_force == 22
   expect not has_dropped(65) and has_dropped(66)
 }
 

@@ -1,7 +1,7 @@
 // In a drizzle, a label under the word says what would happen if the piece landed there.
 import ../rules/game { Game }
 import ../rules/line { Position }
-import ../stage { Stage }
+import ../stage
 
 type Outcome = grows(Text) | dead_end(Text) | misfit | snaps | snaps_in_gust(strain: Int)
 
@@ -20,7 +20,7 @@ fn outcome_of(night: Game, at: Position) -> Outcome? {
 
 // It keeps its place when it's empty, so that the picture doesn't jump.
 pub view Hint(game: Game, at: Position) {
-  percent = Stage { width: 100.0 }.middle(at)
+  percent = stage.percent_across(at)
 
   // The middle of the label is under the word, unless that would push it off the screen.
   <div

@@ -9,6 +9,7 @@ import ../rules/pieces { Piece }
 import ../rules/samples { built }
 import ../rules/wind { Gust, Strike }
 import ../scene { Scene, Subject }
+import ../stage { Stage }
 import ../tiles
 import ../window { middle_x, span_box, windows }
 import ../winds { Winds }
