@@ -133,8 +133,8 @@ pub fn ending(night: Game, how: Ending) -> Text {
     :snapped(at) => {
       span = "the span that held {night.line.spans[at].word.spelling}"
       (strain, limit) = (night.line.strain(at), night.weather.limit)
-      weight = if night.gusts.push(at) > 0 {
-        "in a gust, under {strain} kg of ice and {night.gusts.push(at)} kg of wind"
+      weight = if night.gusts.fatal_push(at) > 0 {
+        "in a gust, under {strain} kg of ice and {night.gusts.fatal_push(at)} kg of wind"
       } else {
         "under {strain} kg"
       }

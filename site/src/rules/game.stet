@@ -92,18 +92,25 @@ pub fn Game.clock(self) -> Text {
   "{hour}:{(minutes % 60).zero_pad(2)} {if minutes < 12 * 60 { "am" } else { "pm" }}"
 }
 
-// This includes the wind if a gust snapped the wire.
-pub fn Game.strain(self, at: Position) -> Int { @line.strain(at) + @gusts.push(at) }
+// This is just the ice's strain, unless a gust snapped the wire.
+pub fn Game.strain_with_fatal_gust(self, at: Position) -> Int {
+  @line.strain(at) + @gusts.fatal_push(at)
+}
 
 // If several spans are past the limit, the one under most strain gives way.
 pub fn Game.snapped_span(self) -> Position? {
-  claim (result is none) == every at in 0..span_count { @gusts.strain(@line, at) <= @weather.limit }
-  claim if result is some(at) { @gusts.strain(@line, at) > @weather.limit }
+  claim (result is none)
+    == every at in 0..span_count { @gusts.strain_with_fatal_gust(@line, at) <= @weather.limit }
+  claim if result is some(at) { @gusts.strain_with_fatal_gust(@line, at) > @weather.limit }
   claim if result is some(at) {
-    every other in 0..span_count { @gusts.strain(@line, other) <= @gusts.strain(@line, at) }
+    every other in 0..span_count {
+      @gusts.strain_with_fatal_gust(@line, other) <= @gusts.strain_with_fatal_gust(@line, at)
+    }
   }
 
-  positions().filter(at => @strain(at) > @weather.limit).max_by(at => @strain(at))
+  positions()
+    .filter(at => @strain_with_fatal_gust(at) > @weather.limit)
+    .max_by(at => @strain_with_fatal_gust(at))
 }
 
 // The line is :frozen when no word can take a piece, and none can be taken down.
@@ -157,7 +164,7 @@ pub fn Game.strain_in_gust(self, at: Position) -> Int? {
   }
 
   gust = try @forecast()?.gust
-  if gust.push(at) > 0 { gust.strain(@line, at) } else { none }
+  if gust.push(at) > 0 { gust.strain_as_it_strikes(@line, at) } else { none }
 }
 
 // Whether one more piece could snap the span, along with any gust that comes with it.
@@ -169,7 +176,7 @@ pub fn Game.is_at_risk(self, at: Position) -> Bool {
   }
 
   claim result == any piece: Piece {
-    @gusts.strain(@line, at) + push + piece.weight() > @weather.limit
+    @gusts.strain_with_fatal_gust(@line, at) + push + piece.weight() > @weather.limit
   }
 
   gust = @imminent_gust() else @gusts.fatal
@@ -240,7 +247,9 @@ pub fn Game.land(edit self, at: Position) -> Landing? {
 
   // The wire is left whole just when it bore the ice, and any gust that struck.
   claim if result is some(landing) {
-    (every other in 0..span_count { @gusts.strain(@line, other) <= @weather.limit })
+    (every other in 0..span_count {
+      @gusts.strain_with_fatal_gust(@line, other) <= @weather.limit
+    })
       == if landing.strike is some(strike) {
         strike.is_ridden_out
       } else {
@@ -251,7 +260,7 @@ pub fn Game.land(edit self, at: Position) -> Landing? {
   // No span ever goes past the limit without having been red first.
   claim if result is not none {
     every other in 0..span_count {
-      (old self).is_at_risk(other) or @gusts.strain(@line, other) <= @weather.limit
+      (old self).is_at_risk(other) or @gusts.strain_with_fatal_gust(@line, other) <= @weather.limit
     }
   }
 

@@ -137,7 +137,7 @@ pub fn before_gust(weather: Weather, number: Int, spans: List<Span>, falling: Pi
   Game { ..dusk, line: Line { spans }, falling, landed: number - 1 }
 }
 
-fn strains(game: Game) -> List<Int> { positions().map(at => game.strain(at)) }
+fn strains(game: Game) -> List<Int> { positions().map(at => game.strain_with_fatal_gust(at)) }
 
 test "a span at its limit rides out a gust, which takes its loose ice and pays for its layers" {
   var game = before_two_am(:re)
@@ -152,7 +152,8 @@ test "a span at its limit rides out a gust, which takes its loose ice and pays f
 test "a gust that snaps the wire does nothing else" {
   var game = before_two_am(:dis)
   _ = game.land(3)
-  expect game.ending() == :snapped(2) and (game.line.strain(2), game.gusts.push(2)) == (22, 16)
+  expect game.ending() == :snapped(2)
+    and (game.line.strain(2), game.gusts.fatal_push(2)) == (22, 16)
   expect game.line.spans[2].loose == [:dis] and game.forecast() is none
   expect (game.score(), game.gusts.ridden_out, game.gusts.points) == (10, 0, 0)
   expect game.knock(2) == :nothing_to_do and game.land(0) is none
@@ -205,7 +206,8 @@ test "no gust comes if the landing snaps the wire, on its span or far from it" {
   var game = before_gust(:storm, 12, spans, :ness)
   landing = game.land(at) else panic("nothing landed")
   expect landing.strike is none and game.line.spans[at].loose == [:ness, :ness, :re, :ness]
-  expect game.ending() == :snapped(at) and (game.strain(at), game.gusts.push(at)) == (34, 0)
+  expect game.ending() == :snapped(at)
+    and (game.strain_with_fatal_gust(at), game.gusts.fatal_push(at)) == (34, 0)
   expect game.gusts.ridden_out == 0 and game.forecast() is none
 }
 

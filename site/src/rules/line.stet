@@ -63,6 +63,7 @@ pub fn Line.drag(self, at: Position) -> Int {
   (left + right) / 2
 }
 
+// This is from the ice alone. A function that counts a gust too says so in its name.
 pub fn Line.strain(self, at: Position) -> Int {
   claim 2 * result == 2 * @load_at(at) + @load_at(at - 1) + @load_at(at + 1)
 

@@ -33,8 +33,9 @@ pub fn Gust.push(self, at: Position) -> Int {
   }
 }
 
-// A span's strain at the moment that the gust strikes.
-pub fn Gust.strain(self, wire: Line, at: Position) -> Int { wire.strain(at) + @push(at) }
+pub fn Gust.strain_as_it_strikes(self, wire: Line, at: Position) -> Int {
+  wire.strain(at) + @push(at)
+}
 
 // `blown` is the loose ice that the gust took off its span.
 pub data Strike { gust: Gust, is_ridden_out: Bool, blown: List<Piece> = [], points: Int = 0 }
@@ -59,7 +60,7 @@ fn Gust.strike(self, edit wire: Line, limit: Int) -> Strike {
   claim result.gust == self and result.is_between(old wire, wire, limit)
   claim every at in 0..span_count { wire.strain(at) <= (old wire).strain(at) }
 
-  if positions().any(at => @strain(wire, at) > limit) {
+  if positions().any(at => @strain_as_it_strikes(wire, at) > limit) {
     return Strike { gust: self, is_ridden_out: false }
   }
 
@@ -80,11 +81,14 @@ pub type Tally {
 pub fn Tally.new() -> Tally { Tally {} }
 
 // The wind pulls on a span only as it strikes, so this is 0 unless the night ended at that moment.
-pub fn Tally.push(self, at: Position) -> Int {
+pub fn Tally.fatal_push(self, at: Position) -> Int {
   if @fatal is some(gust) { gust.push(at) } else { 0 }
 }
 
-pub spec fn Tally.strain(self, wire: Line, at: Position) -> Int { wire.strain(at) + @push(at) }
+// Claims use this and not the game's own sum, so that a slip in one isn't a slip in both.
+pub spec fn Tally.strain_with_fatal_gust(self, wire: Line, at: Position) -> Int {
+  wire.strain(at) + @fatal_push(at)
+}
 
 // A gust is only blamed if the wire bore its ice, and couldn't bear the wind as well.
 pub spec fn Tally.blames_fairly(self, wire: Line, limit: Int) -> Bool {
@@ -115,14 +119,14 @@ pub fn Tally.meet(edit self, due: Gust?, edit wire: Line, limit: Int) -> Strike?
   }
 
   claim @blames_fairly(wire, limit)
-  claim (every at in 0..span_count { @strain(wire, at) <= limit })
+  claim (every at in 0..span_count { @strain_with_fatal_gust(wire, at) <= limit })
     == if result is some(strike) { strike.is_ridden_out } else { bears_ice }
 
   // The wind never changes a word, or adds more to a span than it was forecast to.
   claim every at in 0..span_count { wire.spans[at].word == (old wire).spans[at].word }
   claim wire.layer_count() == (old wire).layer_count()
   claim every at in 0..span_count {
-    @strain(wire, at) <= (old wire).strain(at) + (due?.push(at) else 0)
+    @strain_with_fatal_gust(wire, at) <= (old wire).strain(at) + (due?.push(at) else 0)
   }
 
   gust = try due

@@ -11,7 +11,11 @@ fn outcome_of(night: Game, at: Position) -> Outcome? {
   landing = try trial.land(at)
   word = trial.line.spans[at].word
   if trial.snapped_span() is some(broken) {
-    return if landing.strike is none { :snaps } else { :snaps_in_gust(trial.strain(broken)) }
+    return if landing.strike is none {
+      :snaps
+    } else {
+      :snaps_in_gust(trial.strain_with_fatal_gust(broken))
+    }
   }
 
   if not landing.fits { return :misfit }
