@@ -5,7 +5,7 @@ import random { Rng }
 import ./cloud
 import ./families { Family, longest_form }
 import ./line { Line, Position, Row, Span, positions, span_count }
-import ./pieces { Piece }
+import ./pieces { Piece, heaviest_weight }
 import ./weather { Weather }
 import ./wind { Forecast, Gust, Strike, Tally, Track }
 import ./word { Word }
@@ -179,8 +179,9 @@ pub fn Game.is_at_risk(self, at: Position) -> Bool {
     @gusts.strain_with_fatal_gust(@line, at) + push + piece.weight() > @weather.limit
   }
 
-  gust = @imminent_gust() else @gusts.fatal
-  @line.is_at_risk(at, @weather.limit - (gust?.push(at) else 0))
+  // A gust that snapped the wire still counts, so the spans that it overloaded stay red.
+  coming_push = @imminent_gust()?.push(at) else 0
+  @strain_with_fatal_gust(at) + heaviest_weight + coming_push > @weather.limit
 }
 
 // `points` and `line` are as the piece left them, before any gust struck.
@@ -499,15 +500,11 @@ pub fn Game.use_hook(edit self) -> Hooking {
   claim result == old @hook_offer()
 
   // Whatever hangs on it, the hook is never stuck.
-  claim if old @ending() is none and old @falling is not none and not old @is_hook_spent {
-    @hooked == old @falling and @is_hook_spent
-  }
+  claim result.is_allowed()
+    == (old @ending() is none and old @falling is not none and not old @is_hook_spent)
 
   claim if not result.is_allowed() { identical(self, old self) }
-  claim if result.is_allowed() {
-    @hooked == old @falling and @is_hook_spent and not old @is_hook_spent
-  }
-
+  claim if result.is_allowed() { @hooked == old @falling and @is_hook_spent }
   claim if result.is_allowed() {
     @falling is some(next)
       and if old @hooked is some(held) and @line.takes(held) {

@@ -1,5 +1,5 @@
 // The power line: what hangs on each span, and how hard that pulls. Weights are in kilograms.
-import ./pieces { Piece, heaviest_weight }
+import ./pieces { Piece }
 import ./word { Word }
 
 pub const span_count = 5
@@ -73,13 +73,6 @@ pub fn Line.strain(self, at: Position) -> Int {
 // Nothing hangs beyond the end poles.
 spec fn Line.load_at(self, at: Int) -> Int {
   if 0 <= at < span_count { @spans[at].load() } else { 0 }
-}
-
-// Whether one more piece could be enough to take the span past the limit.
-pub fn Line.is_at_risk(self, at: Position, limit: Int) -> Bool {
-  claim result == any piece: Piece { @strain(at) + piece.weight() > limit }
-
-  @strain(at) + heaviest_weight > limit
 }
 
 // Returns whether the piece joined the word there.
