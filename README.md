@@ -1,23 +1,49 @@
 # Ice on the Lines
 
-A word game in a web page. Freezing rain is falling as prefixes and suffixes, and five root words
-hang from a power line. Steer each piece onto a word that it fits, and knock the word off at three
-layers, before its weight snaps the wire. Ride out the gusts, and keep the town's lights on until
-dawn.
+Ice on the Lines is a word game in a web page. Freezing rain is falling as prefixes and suffixes,
+and five root words hang from a power line, one on each span. You steer each piece onto a word that
+it fits, and knock the word off at three layers, before its weight snaps the wire. If the wire lasts
+through the night's gusts, the town's lights stay on until dawn.
 
-It's written in Stet, whose pages are experimental. It has been tried only in Chromium.
+## Start a game
 
-    stet run --watch    # serves it on port 8080, and needs Node 22.15 or later
-    stet test           # the page tests need Chromium, and --scripts needs Python too
-    stet prove
-    stet release        # writes the site to site/dist
+The game is written in Stet. With `stet` and Node 22.15 or later installed, run this at the top of a
+fresh checkout:
 
-**The smallest window** that it's made for is 260 × 443 upright, which is a phone zoomed to 150%, or
-568 × 280 on its side. Those grow with the browser's font, so 24 px in place of 16 needs 390 × 664
-upright. In any window that's at least as wide and as high as one of them, every figure and button is
-whole, each gauge is under its own span, and a tap on the piece or a button acts on that alone.
+    stet run --watch
 
-## How to play
+Open http://127.0.0.1:8080 and press **Play Drizzle**. Steer with ← and →, drop the piece with ↓,
+and knock off a full word with ↑.
+
+## One word, from root to knock
+
+Say that HAP hangs on the middle span, and the rest of the line is bare. A root weighs nothing.
+
+| You drop | The word becomes | The piece weighs | The span bears | Each neighbor bears | You score |
+|-|-|-|-|-|-|
+| -Y | HAPPY | 2 kg | 2 kg | 1 kg | 10 |
+| UN- | UNHAPPY | 4 kg | 6 kg | 3 kg | 20 |
+| -NESS | UNHAPPINESS | 8 kg | 14 kg | 7 kg | 30 |
+
+The word is now full, so you press ↑. It peels back to UNHAPPY, HAPPY and HAP as it falls, and its
+11 letters score 550, which makes 610 in all. The span is clear, and a new root is hung there.
+
+The root is HAP and not HAPPY, since UNHAPPINESS would otherwise have only two layers.
+
+## The rules
+
+### The weather
+
+You begin each night by choosing its weather. A night runs from 6 pm to 6 am, and each piece that
+lands moves the clock on by ten minutes, so there are 72 of them. By dawn they fall twice as fast.
+
+| Weather | A span's limit | Crew visits | The first piece falls for | Hints |
+|-|-|-|-|-|
+| Drizzle | 40 kg | 3 | 14 seconds | A hint says what the piece would do where it's aimed |
+| Freezing rain | 36 kg | 3 | 12 seconds | None |
+| Ice storm | 32 kg | 2 | 7 seconds | None |
+
+### The controls
 
 | To | Keys | Mouse | Finger |
 |-|-|-|-|
@@ -26,205 +52,215 @@ whole, each gauge is under its own span, and a tap on the piece or a button acts
 | Knock off a full word | ↑ | Click it, or its button | Tap it, or its button |
 | Call the crew for a smaller word | ↑ | Click its button | Tap its button |
 | Use the hook | H | Click the hook | Tap the hook |
-| Pause | Esc | The pause button | The pause button |
+| Pause | Esc | Click the pause button | Tap the pause button |
 
-A tap counts when the finger lifts, and a drag only steers. A held key acts once, unless it steers.
-For 0.3 s after a move or a dialog, a press on the picture only steers, and for as long after a dialog
-a press on the hook does nothing. In the night's report, point at a word to see how it peels, or use
-Tab and ← →.
+- A tap counts when the finger lifts, and a drag only steers. A tap on the piece drops it wherever
+  it has got to, even just above a full word.
+- A held key acts once, unless it steers.
+- Three things wait for 0.3 seconds, so that a double press makes one move. A new piece can't be
+  dropped. After a move or a dialog, a press on the picture only steers. After a dialog, a press on
+  the hook does nothing.
+- The game waits while a dialog is open, and its keys, such as H, do nothing then.
+- A move that's refused changes only the caption under the picture.
 
-A piece starts below the figures and the toolbar, large enough to read, and is never wider than its
-span. A tap on it drops it wherever it has got to, even just above a full word. The drizzle's hint
-and the forecast are below the lowest that a word can hang, so they hide none of its letters.
+### Words
 
-There are three weathers. A drizzle shows what each piece would make, and its wire bears 40 kg.
-Freezing rain has no hints, and 36 kg. An ice storm is faster, with 32 kg and two crew visits in
-place of three. The word book lists every form that's accepted, in alphabetical order. The browser
-remembers your best scores and the forms that you've built, but not a night that's under way.
+- A piece fits a word if the two make a listed form. The word book lists them all, in alphabetical
+  order.
+- A piece that fits becomes the word's next layer. The layers score 10, 20 and 30, and a word with
+  three is full and takes no more.
+- The spelling adjusts itself. IN can become IM, IL or IR, EN can become EM, ABLE can become IBLE,
+  ION can become ATION, and IVE can become ATIVE. Before a suffix, a word can turn Y to I, drop an
+  E, double its last letter, or change its LE as USABLY and USABILITY do.
+- A piece that doesn't fit leaves the word alone, scores nothing, and freezes to the wire as loose
+  ice.
+- A word that can't reach three layers is a dead end. If any unfinished word can still get there, a
+  new piece helps one of them, and each is equally likely to be picked.
+- If no piece would fit anywhere, the rain waits for you to clear a span.
 
-## Gusts
+### Weight
 
-- **When.** In every weather, a gust strikes on the hour from 8 pm to 5 am, just after that hour's
-  piece has landed and scored. The first has a force of 4 kg, and each later one has 2 kg more. Each
-  strikes one span, chosen at random, and never the same span twice running.
-- **The forecast** comes six pieces ahead. It marks the span in the picture, and gives its number
-  from the left, the force and the pieces to go. It belongs to the span, whatever word hangs there.
-- **The strike.** For that moment, the gust adds its force to its span's strain, and half to each
-  neighbor's. If any span is then past the limit, the one under most strain snaps, and the gust does
-  nothing else. Exactly at the limit, a span holds. If the landing snapped the wire, no gust comes.
-- **Riding it out.** If the wire holds, the gust blows the loose ice off its own span, and scores 20
-  times its force for each layer of the word there. The word stays hanging, even if it's full.
-- **Warnings.** Each gauge that the gust will reach shows what its strain would be if it struck now,
-  with a warning sign if that's past the limit. When it's one piece away, the red warning and the
-  drizzle's hint count the wind too.
-- **The report** gives the gusts ridden out and their points. If one snapped the wire, it gives the
-  ice and the wind on the span that broke, which for a neighbor is half the force.
-- **Seeing it.** The wire swings, the loose ice flies and the wind howls, unless it's muted. With
-  reduced motion the ice fades where it sat, and nothing swings, in a gust or at any other time: a
-  wire takes a load without bouncing, and a snapped one hangs still. The caption gives the gust's
-  score after what the piece made.
+- A piece weighs 2 kg a letter, as it's spelled while it falls.
+- A span's strain is its own load and half of each neighbor's. Its gauge shows that under the
+  picture.
+- A span turns red when the heaviest kind of piece would take its strain past the limit.
 
-These must always hold:
+### Clearing a span
 
-- Every gust strikes just as it was forecast six pieces earlier, whatever the player does meanwhile.
-  No other wind ever strikes.
-- A span's load is always the sum of the pieces on it, and the wind never changes a word.
-- The wire snaps only when some span is past the limit, from ice alone or with a gust as it strikes.
+Clearing a span takes down its word and its loose ice, and hangs the next root there.
 
-## The hook
+- You can knock off a full word at any time until the night ends, and it scores 50 a letter.
+- Full words that are side by side fall together. Their score is multiplied by how many there are,
+  and each extra one earns a crew visit. So it pays to leave a heavy word hanging.
+- The crew clears any other span that has a layer or loose ice, for one visit and no points. It
+  doesn't come if you have no visits left.
+- The falling piece stays so long as it still fits some word, even if it now helps none. Otherwise a
+  new piece replaces it.
 
-- **Using it** hangs the falling piece on it, in any weather. If it was empty, a new piece comes,
-  chosen as usual. Otherwise the piece that hung there falls in its place. Either one starts from the
-  top, over the span that you were aiming at, and lands and scores like any other.
-- **A piece that fits no word** stays on the hook, since it may fit again. It turns gray, and the hook
-  says "No fit", to a screen reader too. If the hook is used then, that piece is thrown away and a new
-  one comes. That's a use like any other, and the caption says what was thrown away.
-- **It can't be used** again until a piece has landed, or while nothing is falling. It's then dimmed,
-  and trying it changes only the caption, which says why. While the game is paused, H does nothing.
-- **A piece on the hook** weighs nothing, stays there through gusts, knocks and crew visits, and
-  scores nothing at dawn. Each night starts with the hook empty.
-- **It's beside the caption,** or at the right edge on a phone that's on its side, so it hides nothing.
-- **It isn't a landing,** so a night is still 72 landings, and no gust comes any nearer.
+### The hook
 
-These must always hold:
+The hook puts a piece by for later, in any weather. It's empty at the start of each night.
 
-- The hook holds one piece at most, and is used at most once between one landing and the next.
-- Using the hook never changes a word, a load, the score, the clock, the crew visits or the forecast,
-  even when it throws a piece away.
-- Every falling piece fits at least one word when it appears, even if it comes off the hook.
-- A piece leaves the hook only when the player uses it.
+- Using the hook hangs the falling piece on it. The piece that hung there falls in its place, even
+  if it helps no word, and if there was none, a new piece comes. Either one starts from the top,
+  over the span that you were aiming at, and lands and scores like any other.
+- A piece on the hook weighs nothing, and scores nothing at dawn.
+- While that piece fits no word, it turns gray and the hook says "No fit", to a screen reader too.
+  It may fit again later. If you use the hook before then, the piece is thrown away, a new one
+  comes, and the caption says what was thrown away. That counts as a use like any other.
+- The hook is dimmed from each use until the next landing, and while nothing is falling. If you try
+  it then, the caption says why it can't be used.
 
-## Where the brief was silent
+### Gusts
 
-- **Is HAPPY a root?** Here the root is HAP, since UNHAPPINESS would otherwise have only two layers.
-- **A piece that doesn't fit** leaves the word alone, and freezes to the wire as dead weight.
-- **A piece weighs** 2 kg a letter. A span's strain is its own load and half of each neighbor's.
-- **A word takes three layers at most,** which score 10, 20 and 30. Knocking it off scores 50 a
-  letter, and clears the span.
-- **Full words side by side fall together.** The score is multiplied by how many there are, and each
-  extra one earns a crew visit. So it pays to leave a heavy word hanging.
-- **The rain is kind, when a piece appears.** If any unfinished word can then still reach three
-  layers, the piece helps one of them. A piece stays through a knock so long as it fits some word,
-  and may then help none: the crew may have taken the word that it helped, or a new root may have
-  been hung among dead ends. If the crew takes the only word that it fits, a new piece replaces it.
-  A piece that comes off the hook is the player's choice, so it has to fit a word but needn't help it.
-- **If nothing fits anywhere,** the rain waits for a span to be cleared. If none can be, the line
-  has frozen and the night is lost.
-- **If two spans tie** for the most strain past the limit, the one on the left snaps.
-- **A night is 72 pieces.** At dawn, each spare crew visit scores 250.
+In every weather, a gust strikes on each hour from 8 pm to 5 am, just after that hour's piece has
+landed and scored, unless that piece snapped the wire. The first has a force of 4 kg, and each later
+one has 2 kg more. Each strikes one span, which is chosen at random and is never the same twice
+running.
 
-## What's proved
+- The forecast comes six pieces ahead. It marks the span in the picture, and gives its number from
+  the left, the force and the pieces to go. It belongs to the span, whatever word hangs there.
+- Each gauge that the gust will reach shows what its strain would be if it struck now, with a
+  warning sign if that's past the limit. When the gust is one piece away, the red warning and the
+  drizzle's hint count it too.
+- As it strikes, the gust adds its force to its span's strain, and half of that to each neighbor's.
+  If that snaps the wire, the gust does nothing else.
+- If the wire holds, you've ridden the gust out. It blows the loose ice off its own span, and scores
+  20 times its force for each layer of the word there. The caption gives that score after what the
+  piece made.
+- You see the wire swing and the loose ice fly, and you hear the wind howl unless the game is muted.
 
-These hold in every game, with any word families. The claims are in site/src/rules and
-site/src/captions.stet, and they leave two gaps:
+### The end of the night
 
-- They cover the game's rules, and not the page. That the page passes on your move, and shows the
-  right words, figures and warnings, is only tested.
-- A piece "fits" when the game accepts it. That it's accepted when the spelling has to change, as in
-  HAPPINESS, is only tested.
+A night ends in one of three ways.
 
-**Words**
+- **The wire snaps** as soon as a span is past the limit. The span under most strain is the one that
+  breaks, or the one on the left if two tie.
+- **The line freezes,** and the night is lost, if no piece would fit and no span can be cleared.
+- **Dawn comes** once the last piece has landed and no full word is left hanging. Each spare crew
+  visit then scores 250.
 
-- **Only listed forms are accepted.** A word is always its bare root or a form that its family
-  lists, and so was each step on the way.
-- **A word with under three layers never refuses a piece** that makes a listed form with no change of
-  spelling.
-- **Every word peels back** through its layers to its exact root. What comes off each time is that
-  layer's piece, in its own spelling or as IM, IL or IR for IN, EM for EN, IBLE for ABLE, ATION for
-  ION or ATIVE for IVE. The only changes to undo are before a suffix: Y to I, a dropped E, a doubled
-  letter, and the LE of USABLY and USABILITY.
+The report then gives your score, the gusts that you rode out and their points. If a gust snapped
+the wire, it gives the ice and the wind on the span that broke. To see how a word that you knocked
+off peels, point at it, or use Tab and ← →.
 
-**Pieces and weight**
+The browser remembers your best score in each weather, and the forms that you've built.
 
-- **The falling piece fits at least one word,** when it appears and all the way down. A new piece
-  also helps an unfinished word toward three layers, if any can get there. One off the hook needn't.
-- **A piece that lands** becomes the word's next layer if it fits, for 10, 20 or 30 points. Otherwise
-  it's added to the span's loose ice, for none. Nothing else on the line changes unless a gust strikes.
-- **A span's load is the sum of the pieces on it,** whether they fit or not. Its strain is that and
-  half of each neighbor's.
-- **A span gets the red warning** when the heaviest kind of piece would take it past the limit, and
-  only then. That counts a gust that's one piece away. No span goes past the limit unwarned.
+### Windows and motion
 
-**Gusts**
+- The smallest window is 260 × 443 upright, which is a phone zoomed to 150%, or 568 × 280 on its
+  side. Those grow with the browser's font, so 24 px in place of 16 needs 390 × 664 upright.
+- In any window that's at least as wide and as high as one of those, every figure and button is
+  whole, each gauge is under its own span, and a tap on the piece or a button acts on that alone.
+- A piece starts below the figures and the toolbar, is large enough to read, and is never wider than
+  its span. The hint and the forecast hide no letter of a word. The points that rise from one span
+  are never drawn over each other.
+- The hook is beside the caption, or at the right edge of a phone on its side, so it hides nothing.
+  On a touch screen it's at least 44 pixels each way.
+- With reduced motion, nothing swings or bounces, even a snapped wire, and a gust's loose ice fades
+  where it sat. Sparks still fly, and words still fall.
 
-- **Every gust strikes just as it was forecast.** It's forecast six pieces ahead, with the force given
-  under "Gusts", and never for the same span twice running. Each landing brings it one nearer, and no
-  knock changes it. It strikes after the sixth, unless that snapped the wire, and at no other time.
-- **The strain that a gust would cause** is worked out rightly for its span and each neighbor, and
-  isn't given for any other span.
-- **A gust that's ridden out** takes all the loose ice off its own span and nothing off any other,
-  and scores 20 times its force for each layer there. One that snaps the wire takes nothing and
-  scores nothing. Neither changes a word or the crew visits.
+### Rules that must always hold
 
-**Knocks and the crew**
+1. A word is always its bare root or a listed form, and it peels back through its layers, by listed
+   forms, to its exact root.
+2. Every falling piece fits at least one word, when it appears and all the way down, even if it came
+   off the hook.
+3. A span's load is always the sum of the pieces on it, whether they fit or not.
+4. The wire snaps only when some span is past the limit, from ice alone or with a gust as it
+   strikes. A span that's exactly at the limit holds.
+5. Every gust strikes just as it was forecast, whatever you do meanwhile, and no other wind ever
+   strikes.
+6. The wind never changes a word or takes one down, even a full one.
+7. The hook holds one piece at most, and is used at most once between one landing and the next.
+8. Using the hook never changes a word, a load, the score, the clock, the crew visits or the
+   forecast, even when it throws a piece away.
+9. A piece leaves the hook only when you use it, so it stays through gusts, knocks and crew visits.
 
-- **A full word can always be knocked off** while the night goes on. That clears the unbroken row of
-  full words that it's in, and no other span. It pays 50 a letter, times the number of words, and a
-  visit for each extra word. No full word is taken down in any other way.
-- **The crew** comes for any span that has ice but no full word, while the night goes on and a visit
-  is left. It clears that span alone, for one visit and no points. Visits never go below zero.
-- **Neither adds weight,** or replaces a falling piece that still fits. A refusal changes nothing.
+## Limits
 
-**The hook**
+- The points for neighboring spans can overlap on an upright screen.
+- Loose ice is hard to read on a phone on its side.
+- A finger can't see how a word peels in the report.
+- The word book finds nothing for "-ness" or "happy + ness". Search for "ness" or "happiness".
+- The word lists were written by hand, so some real words are misfits, such as UNAGREEABLE and
+  UNEXPECTING. A piece may also fit only a rare word, such as REFLEXLY.
+- A reload ends the night.
+- Play by screen reader alone, or in high contrast, isn't promised.
+- Stet's pages are experimental, and this one has been tried only in Chromium.
 
-- **It can be used** whenever a piece is falling and it hasn't been used since the last landing,
-  whatever hangs on it. Otherwise it refuses for a true reason, and nothing changes.
-- **Using it** takes the falling piece. The one that it held falls if it fits some word, and is thrown
-  away only if it fits none. Then, or if the hook was empty, a new one falls. That changes no word,
-  load, score, clock, crew visit or forecast, and never ends the night.
-- **Its piece** stays through every landing, gust and knock, and counts toward no load or score. A
-  night starts with the hook empty.
+## What's proved and what's tested
 
-**The end of the night**
+    stet prove --thorough
+    stet test --thorough --scripts
 
-- **The wire snaps** when a span's strain is past the limit, from ice alone or with a gust as it
-  strikes, and at no other time. No span is under more strain than the one that snaps.
-- **Dawn comes** once 72 pieces have landed, the wire has held and no full word is left, and no sooner.
-- **The line freezes** only if nothing fits and no span can be cleared. Until the night ends, there's
+A change has to pass both of those. The tests take a few minutes, and need Node, Python 3, and
+Chromium on the PATH as `chromium`. To run them as root, set `STET_NO_BROWSER_SANDBOX=1`.
+
+### Proved
+
+The claims are in site/src/rules and site/src/captions.stet, and hold in every game, with any word
+families. They cover the game's rules and not the page, and in them a piece "fits" when the game
+accepts it. These things are proved:
+
+- All nine rules that must always hold are kept.
+- A word that isn't full accepts any piece that makes a listed form with no change of spelling. Each
+  layer is its piece's letters, with no change but those under "Words".
+- A landing adds a layer or loose ice and scores as it should, and nothing else on the line changes
+  unless a gust strikes. A new piece helps some word, if any can be helped.
+- Weights, strains and the red warning are right, and no span goes past the limit unwarned.
+- A knock and the crew are allowed just when the rules say, clear just the spans that they should,
+  and give the right points and visits. They add no weight, and never replace a piece that still
+  fits. No full word is taken down unpaid, and visits never go below zero.
+- The hook can be used just when the rules say, whatever hangs on it, and never ends the night. It
+  throws a piece away only if that fits no word. A refusal of the hook gives a true reason, and no
+  refusal changes the game.
+- The gusts have the right hours and forces, and never strike one span twice running. The strain
+  that one would cause, the ice that it takes and its points are right.
+- The wire snaps whenever a span is past the limit, at a span that's under the most strain. Dawn
+  comes just when the rules say, and the line freezes no sooner than they say. Until then there's
   always a move to make.
+- The rules and the captions never crash, so long as memory doesn't run out, and a landing, a knock
+  or a use of the hook never hangs.
 
-**The rules and the captions never crash,** so long as memory doesn't run out, and a landing, a knock
-or a use of the hook never hangs. So that no score can overflow, the build refuses a form of over 40
-letters.
+### Only tested
 
-## What's only tested
+- That a listed form is accepted when its spelling changes, as in HAPPINESS, is only tested. The
+  proofs would pass if all of those were refused, so tests build every listed form from each of its
+  parents, and check that every root can reach three layers.
+- Tests cover reading the word lists, which change of spelling a word gets, and which of the listed
+  words are dead ends.
+- They cover the order of the roots, the clock, the speed of the fall, each weather's figures, which
+  span of a tie snaps, and that words and spans are picked about equally often. A careful and a
+  reckless player each play many whole nights, and the reckless one's loads, gusts, hook and score
+  are checked against a plain model.
+- Everything on the page is only tested, including that it passes on your move and shows the right
+  words, figures, warnings and captions. Tests play to each of the three endings, and in several
+  tabs at once, and some read the canvas's pixels.
+- The rules under "Windows and motion" are tried in the windows that site/src/window.tests lists,
+  and test/large_font.py tries a 24 px font in one.
 
-- That a listed form is accepted when its spelling changes, as in HAPPINESS. The proofs would pass
-  if all of those were refused, so tests build every form in families.txt from each of its parents,
-  and check that every root can reach three layers.
-- Reading that file, and which change of spelling a word gets.
-- Which words are dead ends. The claims go one piece at a time, and a test checks every listed word
-  against the full words that it leads to.
-- That each word gets pieces equally often, the order of the roots, the clock, the speed of the fall
-  and each weather's figures. A careful and a reckless player each play many whole nights, and the
-  reckless one's loads, gusts, hook and score are checked against a plain model.
-- That gusts pick each span about equally often, and which span of a tie snaps.
-- The page: its controls, figures, forecast, gauges' warnings, captions' wording, hints, saved
-  records and phone layout. Tests play to each of the three endings, and in several tabs at once.
-  Others read the canvas's pixels for the sag, the falling piece, the forecast's mark, the flying ice,
-  the snapped wire and the blackout.
-- That nothing swings with reduced motion. Sparks still fly then, and words still fall.
-- The hook on the page: that its piece starts from the top and keeps the aim, its dimming, its
-  "No fit", its name for a screen reader, and that a pause or a held key doesn't use it. With a
-  touch screen, it's at least 44 pixels each way, and clear of the picture, the caption and the gauges.
-- That nothing is drawn over a new piece, that a tap on the piece drops it, that the hint hides no
-  letter, and that no figure or button is off the screen or over another. The tests of the layout try
-  the windows that site/src/player.tests lists, and test/large_font.py tries a 24 px font in one.
-- That the points which rise from one span are never drawn over each other. Those of neighboring
-  spans can be, as REVIEWS.md says.
-
-Outside the rules, some things are checked only as the page runs, such as that a deck has five roots
-and that a word can be split into tiles. A test splits every listed word.
-
-No test listens to the sounds or judges the animations. The word lists were written by hand and not
-checked against a dictionary, so they have some rare words, and lack some real ones. UNAGREEABLE and
-UNEXPECTING count as misfits, while a piece may fit only a rare word such as REFLEXLY.
+A few things are checked only as the page runs, such as that a deck has five roots and that a word
+can be split into tiles, though a test splits every listed word. No test listens to the sounds or
+judges the animations.
 
 ## The code
 
-In site/src, rules/ is the game, with no vars or views. session.stet has the state, controls.stet
-the input, paint/ the canvas and views/ the markup. To add a family, add a paragraph to
-rules/families.txt, and `stet test` says if any of its forms can't be built.
+| In site/src | You'll find |
+|-|-|
+| rules/ | The game itself, with no vars or views |
+| session.stet, timers.stet | The night that's being played, and the short waits between presses |
+| controls.stet, captions.stet | The keys and the pointer, and the sentences under the picture |
+| stage.stet, scene.stet, tiles.stet, paint/ | Where things are in the picture, how they move, and their painting |
+| views/ | The markup |
+| decks.tests, player.tests, window.tests | The page tests' shared decks, gestures and windows |
+| layout.tests, rules/samples.tests | The tests of the whole page's layout, and the shared words and games |
+
+Other tests are beside the file that they test, and `stet test site/src/session.tests` runs one file
+of them. `stet release` writes the finished site to site/dist.
+
+To add a family, add a paragraph to site/src/rules/families.txt, and `stet test` says if any of its
+forms can't be built. So that no score can overflow, the build refuses a form of over 40 letters.
 
 The page uses Stet's look, dialog, shortcuts, tooltips, icons and data_table. It leaves out toasts,
 since there's a message for every move and they'd pile up over the gauges. The word book isn't a
